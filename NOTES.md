@@ -1,0 +1,17 @@
+# Notes
+
+## Open questions
+SPEC.md leaves these open. Each says what the package does today.
+- **How long does an exception last?** Until it raises the budget once, is withdrawn, or is replaced by a later one. One that lasted forever would let later savings be spent again. It does stay open while the budget tightens, so that someone else's small saving doesn't cancel it, and its limit then allows more growth than it did when it was recorded.
+- **Where does a first budget come from?** From the component's first build, which always passes. So a renamed component starts afresh. Its verdict is `:started`, which tooling can refuse.
+- **What does a flag do?** The build passes and the budget stays, since a broken build's small size would otherwise fail every good build after it.
+- **Does one component's excess hold back the others?** No, each is judged alone. Tooling that wants all or nothing saves the budgets only if every component passed.
+
+## Rules that must always hold
+1. A budget never rises unless an exception that a person recorded for that component, with a reason, allows the new value. It never rises above that exception's limit.
+2. A build that fits its budget never raises it, whatever the policy says.
+3. A build that exceeds its budget never tightens it.
+4. Savings are kept: a build that fits, and isn't flagged, leaves the budget no higher than its size plus the headroom.
+5. A build passes exactly when its size is within the budget that it leaves, so the same size passes next time.
+6. History only grows. Each evaluation adds an entry, and nothing, the policy included, changes or removes one.
+7. What happens to one component never touches another.
