@@ -1,0 +1,16 @@
+test "a first build sets the budget to its size plus the headroom" {
+  expect decide(none, 100, 5) == Decision { verdict: :started, budget: 105 }
+}
+
+test "a budget tightens only when the size and headroom are below it" {
+  expect decide(105, 99, 5) == Decision { verdict: :tightened, budget: 104 }
+  expect decide(105, each(100, 101, 105), 5) == Decision { verdict: :held, budget: 105 }
+}
+
+test "one byte over the budget is too much" {
+  expect decide(105, 106, 5) == Decision { verdict: :exceeded, budget: 105 }
+}
+
+test "the largest size and headroom add up exactly" {
+  expect decide(none, 1 << 56, 1 << 56).budget == 1 << 57
+}
