@@ -1,11 +1,12 @@
 // One component's budget, and the history that accounts for it. Only this module can change either.
 
-import ./rules { Budget, Verdict }
+import ./rules { Advice, Budget, Verdict }
 
 // One build of a component, and what it did to the budget.
 pub data Evaluation {
   build: Text,  // The caller's label for it, such as a commit.
   size: Size,
+  advice: Advice,  // What the policy said.
   verdict: Verdict,
   old_budget: Budget?,  // This is none for the component's first build.
   new_budget: Budget,
@@ -20,11 +21,12 @@ pub type Component { pub readonly history: List<Entry> = [], pub readonly budget
 
 pub fn Component.new() -> Component { Component {} }
 
-pub fn Component.evaluate(edit self, build: Str, size: Size, headroom: Size) -> Evaluation {
-  decision = rules.decide(@budget, size, headroom)
+pub fn Component.evaluate(edit self, build: Str, size: Size, take advice: Advice) -> Evaluation {
+  decision = rules.decide(@budget, size, advice)
   evaluation = Evaluation {
     build,
     size,
+    advice,
     verdict: decision.verdict,
     old_budget: @budget,
     new_budget: decision.budget,

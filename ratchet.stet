@@ -6,12 +6,16 @@ must be proved
 must not panic
 
 import ./component { Component }
+import ./policy as policies
 import ./rules
 
+pub type Advice = rules.Advice
 pub type Budget = rules.Budget
 pub type Verdict = rules.Verdict
 pub type Entry = component.Entry
 pub type Evaluation = component.Evaluation
+pub type Percent = policies.Percent
+pub type Review = policies.Review
 
 // Every component's budget and history.
 pub type Budgets { components: Map<Text, Component> }
@@ -43,29 +47,48 @@ pub fn Budgets.history(self, name: Str) -> [Entry] {
 }
 
 // Judges one component's size in a build, moves its budget, and adds the result to its history.
-pub fn Budgets.evaluate(edit self, name: Str, build: Str, size: Size) -> Evaluation {
+// The policy is asked once. If it fails, so does this call, and nothing changes.
+pub fn Budgets.evaluate<E>(
+  edit self,
+  name: Str,
+  build: Str,
+  size: Size,
+  policy: readonly fn(Review) -> Advice fails E = default_policy,
+) -> Evaluation fails E {
   spec before = (old self).budget(name)
 
-  // The result, the history and the budget all tell the same story.
-  claim result.build == build and result.size == size
-  claim result.old_budget == before and @budget(name) == result.new_budget
-  claim @history(name) == (old self).history(name) + [:evaluated(result)]
-
-  claim if before is some(budget) and size <= budget { result.new_budget <= budget }
-  claim if before is some(budget) and size > budget { result.new_budget >= budget }
-  claim result.passed() == (size <= result.new_budget)
+  claim if fails { identical(self, old self) }
   claim changes_only(name, old self, self)
 
+  // The result, the history and the budget all tell the same story.
+  claim if succeeds {
+    result.build == build
+      and result.size == size
+      and result.old_budget == before
+      and @budget(name) == result.new_budget
+      and @history(name) == (old self).history(name) + [:evaluated(result)]
+  }
+
+  claim if succeeds { result.passed() == (size <= result.new_budget) }
+  claim if succeeds and before is some(budget) {
+    if size <= budget { result.new_budget <= budget } else { result.new_budget >= budget }
+  }
+
+  // Savings are kept, but never at the cost of the headroom, or on a size that's in doubt.
+  claim if succeeds and before is some(budget) and size <= budget {
+    match result.advice {
+      :headroom(headroom) => result.new_budget == min(budget, size + headroom)
+      :suspicious(_) => result.new_budget == budget
+    }
+  }
+
+  advice = policy(Review { name, size, budget: @budget(name), history: @history(name) })
   edit found = @components.get_or_insert(name, Component.new())
-  found.evaluate(build, size, percent_of(size, default_headroom_percent))
+  found.evaluate(build, size, advice)
 }
 
-const default_headroom_percent = 2
-
-// A headroom that's a share of the size, rounded up.
-pub fn percent_of(size: Size, percent: Percent) -> Size { (size * percent).ceil_div(100) }
-
-pub type Percent = Int where 0 <= it <= 100
+// Leaves a headroom of 2%, and flags nothing.
+pub fn default_policy(review: Review) -> Advice { review.percent_headroom(2) }
 
 spec fn is_prefix(earlier: [Entry], later: [Entry]) -> Bool {
   earlier.size <= later.size and later[..earlier.size] == earlier

@@ -23,16 +23,69 @@ test "each component has its own history, which includes the builds that failed"
   first = budgets.evaluate("web", "b1", 100)
   other = budgets.evaluate("cli", "b1", 5000)
   second = budgets.evaluate("web", "b2", 200)
-  expect second
-    == Evaluation { build: "b2", size: 200, verdict: :exceeded, old_budget: 102, new_budget: 102 }
+  expect second == Evaluation {
+    build: "b2",
+    size: 200,
+    advice: :headroom(4),
+    verdict: :exceeded,
+    old_budget: 102,
+    new_budget: 102,
+  }
 
   expect budgets.history("web") == [:evaluated(first), :evaluated(second)]
   expect budgets.history("cli") == [:evaluated(other)]
   expect budgets.names() == ["web", "cli"]
 }
 
-test "a share of a size is rounded up" {
-  expect percent_of(0, 2) == 0 and percent_of(1, 2) == 1
-  expect percent_of(100, 2) == 2 and percent_of(101, 2) == 3
-  expect percent_of(Size.largest(), 100) == Size.largest()
+test "a policy sees its own component as it was before the build" {
+  var budgets = Budgets.new()
+  first = budgets.evaluate("web", "b1", 100)
+  _ = budgets.evaluate("cli", "b1", 5000)
+  second = budgets.evaluate("web", "b2", 50, review => {
+    expect review.name == "web" and review.size == 50 and review.budget == 102
+    expect review.history == [:evaluated(first)]
+    :headroom(7)
+  })
+
+  expect second.advice == :headroom(7) and second.new_budget == 57
+}
+
+test "no headroom is large enough to raise a budget" {
+  var budgets = Budgets.new()
+  _ = budgets.evaluate("app", "b1", 100)
+  evaluation = budgets.evaluate("app", "b2", each(0, 102, 103), _ => :headroom(Size.largest()))
+  expect evaluation.new_budget == 102
+}
+
+fn doubt_halving(review: Review) -> Advice {
+  if review.recent_sizes(2).any(earlier => review.size < earlier / 2) {
+    return :suspicious("it halved")
+  }
+
+  :headroom(10)
+}
+
+test "a broken build that's flagged doesn't fail the good one after it" {
+  var budgets = Budgets.new()
+  verdicts = [1000, 0, 1000].map(size => budgets.evaluate("app", "b", size, doubt_halving).verdict)
+  expect verdicts == [:started, :flagged, :held]
+}
+
+test "a policy can come to trust a drop that lasts" {
+  var budgets = Budgets.new()
+  verdicts =
+    [1000, 300, 300, 300].map(size => { budgets.evaluate("app", "b", size, doubt_halving).verdict })
+
+  expect verdicts == [:started, :flagged, :flagged, :tightened]
+  expect budgets.budget("app") == 310
+}
+
+data NoOpinion {}
+
+test "a policy that fails leaves no trace, even of a new component" {
+  var budgets = Budgets.new()
+  first = budgets.evaluate("web", "b1", 100)
+  expect budgets.evaluate(each("web", "cli"), "b2", 50, _ => fail NoOpinion {}) fails NoOpinion {}
+  expect budgets.names() == ["web"] and budgets.budget("web") == 102
+  expect budgets.history("web") == [:evaluated(first)]
 }

@@ -3,24 +3,32 @@
 // A size plus a headroom, which may be more than a Size holds.
 pub type Budget = Int where it >= 0
 
+// A policy's answer about a build. It only proposes, and `decide` has the last word.
+pub type Advice =
+  | headroom(Size)    // How many bytes to leave free above the build's size.
+  | suspicious(Text)  // Why this size shouldn't be trusted to tighten the budget.
+
 // What became of a build.
 pub type Verdict =
   | started    // It was the component's first, and set its budget.
   | tightened  // It fit, and lowered the budget.
   | held       // It fit, and had no savings to keep.
+  | flagged    // It fit, but the policy found it suspicious, so the budget stayed.
   | exceeded   // It was too large. This is the only verdict that fails a build.
 
 pub data Decision { verdict: Verdict, budget: Budget }
 
 // Decides a build's verdict and the budget that it leaves. A new component has no budget.
-pub fn decide(budget: Budget?, size: Size, headroom: Size) -> Decision {
-  claim if budget is some(before) { result.budget <= before }
-  claim if budget is some(before) and size > before { result.budget == before }
-  claim (result.verdict != :exceeded) == (size <= result.budget)
+pub fn decide(budget: Budget?, size: Size, advice: Advice) -> Decision {
+  // A suspicious build that has to set a budget gets just enough for itself.
+  wanted = match advice {
+    :headroom(headroom) => size + headroom
+    :suspicious(_) => size
+  }
 
-  wanted = size + headroom
   current = budget else return Decision { verdict: :started, budget: wanted }
   if size > current { return Decision { verdict: :exceeded, budget: current } }
+  if advice is :suspicious(_) { return Decision { verdict: :flagged, budget: current } }
   if wanted < current { return Decision { verdict: :tightened, budget: wanted } }
   Decision { verdict: :held, budget: current }
 }

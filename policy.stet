@@ -1,0 +1,30 @@
+// What a caller's policy is shown, and the parts to build one from.
+
+import ./component { Entry }
+import ./rules { Advice, Budget }
+
+// A build that's about to be judged. The history is borrowed, and doesn't have this build yet.
+pub data Review { name: Str, size: Size, budget: Budget?, history: [Entry] }
+
+// The sizes of the last `count` builds that passed, newest first. That includes flagged builds, so
+// a policy can come to trust a drop that lasts.
+pub fn Review.recent_sizes(self, count: Size) -> List<Size> {
+  var sizes = List<Size>()
+  for entry in reverse @history {
+    if sizes.size >= count { break }
+    match entry {
+      :evaluated(evaluation) => if evaluation.passed() { sizes.push(evaluation.size) }
+    }
+  }
+
+  sizes
+}
+
+pub type Percent = Int where 0 <= it <= 100
+
+// Advises a headroom that's a share of the build's size, rounded up.
+pub fn Review.percent_headroom(self, percent: Percent) -> Advice {
+  claim result is :headroom(bytes) and 0 <= bytes * 100 - @size * percent < 100
+
+  :headroom((@size * percent).ceil_div(100))
+}
