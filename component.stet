@@ -14,15 +14,49 @@ pub data Evaluation {
 
 pub fn Evaluation.passed(self) -> Bool { @verdict != :exceeded }
 
-pub type Entry = evaluated(Evaluation)
+// A person's permission for one component's budget to rise once, to at most `limit`.
+pub data Exception { person: Text, reason: Text, limit: Size }
 
-pub type Component { pub readonly history: List<Entry> = [], pub readonly budget: Budget? = none }
+pub data Withdrawal { person: Text, reason: Text }
+
+pub type Entry =
+  | evaluated(Evaluation)
+  | exception_recorded(Exception)
+  | exception_withdrawn(Withdrawal)
+
+// Why an exception wasn't recorded or withdrawn.
+pub type Refusal =
+  | unknown_component
+  | blank_person
+  | blank_reason
+  | limit_not_above_budget
+  | no_open_exception
+
+Refusal is Shown {
+  fn text(self) -> Text {
+    match self {
+      :unknown_component => "the component has never been built"
+      :blank_person => "the person is blank"
+      :blank_reason => "the reason is blank"
+      :limit_not_above_budget => "the limit isn't above the component's budget"
+      :no_open_exception => "the component has no open exception"
+    }
+  }
+}
+
+pub type Component {
+  pub readonly history: List<Entry> = [],
+  pub readonly budget: Budget? = none,
+  pub readonly exception: Exception? = none,
+}
   claim @budget == budget_after(@history)
+  claim @exception == exception_after(@history)
+  claim if @exception is some(open) { not open.person.is_blank() and not open.reason.is_blank() }
 
 pub fn Component.new() -> Component { Component {} }
 
 pub fn Component.evaluate(edit self, build: Str, size: Size, take advice: Advice) -> Evaluation {
-  decision = rules.decide(@budget, size, advice)
+  decision = rules.decide(@budget, @exception?.limit, size, advice)
   evaluation = Evaluation {
     build,
     size,
@@ -34,12 +68,49 @@ pub fn Component.evaluate(edit self, build: Str, size: Size, take advice: Advice
 
   @history.push(:evaluated(evaluation))
   @budget = decision.budget
+
+  // If it stayed open, later savings could be spent again with nobody's say.
+  if decision.verdict == :raised { @exception = none }
   evaluation
+}
+
+pub fn Component.record_exception(edit self, take exception: Exception) fails Refusal {
+  budget = @budget else fail :unknown_component
+  check_not_blank(exception.person, exception.reason)
+
+  // Such a limit allows nothing today, but would allow growth once the budget had tightened.
+  if exception.limit <= budget { fail :limit_not_above_budget }
+  @history.push(:exception_recorded(exception))
+  @exception = exception
+}
+
+pub fn Component.withdraw_exception(edit self, take withdrawal: Withdrawal) fails Refusal {
+  check_not_blank(withdrawal.person, withdrawal.reason)
+  if @exception is none { fail :no_open_exception }
+  @history.push(:exception_withdrawn(withdrawal))
+  @exception = none
+}
+
+fn check_not_blank(person: Str, reason: Str) fails Refusal {
+  if person.is_blank() { fail :blank_person }
+  if reason.is_blank() { fail :blank_reason }
 }
 
 // The budget that the latest build in a history left.
 spec fn budget_after(history: [Entry]) -> Budget? {
   match try history.last() {
     :evaluated(evaluation) => evaluation.new_budget
+    :exception_recorded(_) | :exception_withdrawn(_) => budget_after(history[..history.size - 1])
+  }
+}
+
+// The latest exception in a history, unless it has since been used or withdrawn.
+spec fn exception_after(history: [Entry]) -> Exception? {
+  claim if result is some(open) { history.has(:exception_recorded(open)) }
+
+  match try history.last() {
+    :evaluated(Evaluation { verdict: :raised, .. }) | :exception_withdrawn(_) => none
+    :evaluated(_) => exception_after(history[..history.size - 1])
+    :exception_recorded(exception) => exception
   }
 }

@@ -12,9 +12,7 @@ pub fn Review.recent_sizes(self, count: Size) -> List<Size> {
   var sizes = List<Size>()
   for entry in reverse @history {
     if sizes.size >= count { break }
-    match entry {
-      :evaluated(evaluation) => if evaluation.passed() { sizes.push(evaluation.size) }
-    }
+    if entry is :evaluated(evaluation) and evaluation.passed() { sizes.push(evaluation.size) }
   }
 
   sizes

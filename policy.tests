@@ -1,4 +1,4 @@
-import ./component { Component }
+import ./component { Component, Exception }
 
 fn review_of(size: Size) -> Review { Review { name: "app", size, budget: none, history: [] } }
 
@@ -15,6 +15,7 @@ test "recent sizes are newest first, with flagged builds and without failed ones
   _ = app.evaluate("b1", 100, :headroom(0))
   _ = app.evaluate("b2", 90, :headroom(0))
   _ = app.evaluate("b3", 500, :headroom(0))
+  app.record_exception(Exception { person: "Ann", reason: "maps", limit: 200 })
   _ = app.evaluate("b4", 1, :suspicious("tiny"))
   review = Review { name: "app", size: 80, budget: app.budget, history: app.history }
   expect review.recent_sizes(0) == []

@@ -14,6 +14,9 @@ pub type Budget = rules.Budget
 pub type Verdict = rules.Verdict
 pub type Entry = component.Entry
 pub type Evaluation = component.Evaluation
+pub type Exception = component.Exception
+pub type Withdrawal = component.Withdrawal
+pub type Refusal = component.Refusal
 pub type Percent = policies.Percent
 pub type Review = policies.Review
 
@@ -22,6 +25,10 @@ pub type Budgets { components: Map<Text, Component> }
   // The earlier history is always a prefix of the later one.
   claim every pub method {
     every name: Text { is_prefix((old self).history(name), @history(name)) }
+  }
+
+  claim every pub method {
+    every name: Text { rises_only_by_exception(name, old self, self) }
   }
 
 pub fn Budgets.new() -> Budgets {
@@ -37,6 +44,11 @@ pub fn Budgets.names(self) -> List<Text> { @components.keys() }
 
 // Returns none if the component has never been built.
 pub fn Budgets.budget(self, name: Str) -> Budget? { (try @components.get(name)).budget }
+
+// The exception that a component's next build could use, if there is one.
+pub fn Budgets.open_exception(self, name: Str) -> Exception? {
+  (try @components.get(name)).exception
+}
 
 // All that has happened to a component, oldest first.
 pub fn Budgets.history(self, name: Str) -> [Entry] {
@@ -56,6 +68,7 @@ pub fn Budgets.evaluate<E>(
   policy: readonly fn(Review) -> Advice fails E = default_policy,
 ) -> Evaluation fails E {
   spec before = (old self).budget(name)
+  spec open = (old self).open_exception(name)
 
   claim if fails { identical(self, old self) }
   claim changes_only(name, old self, self)
@@ -82,6 +95,15 @@ pub fn Budgets.evaluate<E>(
     }
   }
 
+  // A build that's too large passes exactly when an exception covers it, and that uses it up.
+  claim if succeeds and before is some(budget) and size > budget {
+    result.passed() == (open is some(exception) and size <= exception.limit)
+  }
+
+  claim if succeeds and before is some(budget) {
+    @open_exception(name) == if result.new_budget > budget { none } else { open }
+  }
+
   advice = policy(Review { name, size, budget: @budget(name), history: @history(name) })
   edit found = @components.get_or_insert(name, Component.new())
   found.evaluate(build, size, advice)
@@ -89,6 +111,61 @@ pub fn Budgets.evaluate<E>(
 
 // Leaves a headroom of 2%, and flags nothing.
 pub fn default_policy(review: Review) -> Advice { review.percent_headroom(2) }
+
+// Lets the next build that exceeds this component's budget raise it, to at most the exception's
+// limit. It takes the place of any exception that's still open.
+pub fn Budgets.record_exception(edit self, name: Str, exception: Exception) fails Refusal {
+  claim succeeds
+    == ((old self).budget(name) is some(budget)
+      and exception.limit > budget
+      and not exception.person.is_blank()
+      and not exception.reason.is_blank())
+
+  claim if succeeds {
+    @open_exception(name) == exception
+      and @history(name) == (old self).history(name) + [:exception_recorded(exception)]
+  }
+
+  claim @budget(name) == (old self).budget(name)
+  claim if fails { identical(self, old self) }
+  claim changes_only(name, old self, self)
+
+  edit found = @components.get(name) else fail :unknown_component
+  found.record_exception(exception)
+}
+
+// Closes a component's open exception, so that no build can use it.
+pub fn Budgets.withdraw_exception(edit self, name: Str, withdrawal: Withdrawal) fails Refusal {
+  claim succeeds
+    == ((old self).open_exception(name) is not none
+      and not withdrawal.person.is_blank()
+      and not withdrawal.reason.is_blank())
+
+  claim if succeeds {
+    @open_exception(name) is none
+      and @history(name) == (old self).history(name) + [:exception_withdrawn(withdrawal)]
+  }
+
+  claim @budget(name) == (old self).budget(name)
+  claim if fails { identical(self, old self) }
+  claim changes_only(name, old self, self)
+
+  edit found = @components.get(name) else fail :unknown_component
+  found.withdraw_exception(withdrawal)
+}
+
+// A budget is never lost, and if it's higher than before, then the component's history already had
+// an exception, still open, whose limit allows the new value.
+spec fn rises_only_by_exception(name: Str, before: Budgets, after: Budgets) -> Bool {
+  was = before.budget(name) else return true
+  now = after.budget(name) else return false
+  if now <= was { return true }
+  exception = before.open_exception(name) else return false
+  now <= exception.limit
+    and before.history(name).has(:exception_recorded(exception))
+    and not exception.person.is_blank()
+    and not exception.reason.is_blank()
+}
 
 spec fn is_prefix(earlier: [Entry], later: [Entry]) -> Bool {
   earlier.size <= later.size and later[..earlier.size] == earlier

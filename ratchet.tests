@@ -89,3 +89,81 @@ test "a policy that fails leaves no trace, even of a new component" {
   expect budgets.names() == ["web"] and budgets.budget("web") == 102
   expect budgets.history("web") == [:evaluated(first)]
 }
+
+fn up_to(limit: Size) -> Exception { Exception { person: "Ann", reason: "offline maps", limit } }
+
+const dropped = Withdrawal { person: "Bo", reason: "the feature was dropped" }
+
+// Both components have a budget of 1020.
+fn web_and_cli() -> Budgets {
+  var budgets = Budgets.new()
+  for name in ["web", "cli"] { _ = budgets.evaluate(name, "b1", 1000) }
+  budgets
+}
+
+test "an exception raises a budget once" {
+  var budgets = web_and_cli()
+  budgets.record_exception("web", up_to(2000))
+  expect budgets.budget("web") == 1020 and budgets.open_exception("web") == up_to(2000)
+  expect budgets.evaluate("web", "b2", 1500).verdict == :raised
+  expect budgets.budget("web") == 1530 and budgets.open_exception("web") is none
+  expect budgets.evaluate("web", "b3", 1600).verdict == :exceeded
+}
+
+test "an exception is for one component" {
+  var budgets = web_and_cli()
+  budgets.record_exception("web", up_to(2000))
+  expect budgets.evaluate("cli", "b2", 1500).verdict == :exceeded
+}
+
+test "an exception waits through builds that don't use it" {
+  var budgets = web_and_cli()
+  budgets.record_exception("web", up_to(2000))
+  verdicts = [1000, 900, 2001, 2000].map(size => budgets.evaluate("web", "b", size).verdict)
+  expect verdicts == [:held, :tightened, :exceeded, :raised]
+}
+
+test "a later exception replaces an open one, even with a lower limit" {
+  var budgets = web_and_cli()
+  budgets.record_exception("web", up_to(2000))
+  budgets.record_exception("web", up_to(1200))
+  verdicts = [1500, 1200, 1500].map(size => budgets.evaluate("web", "b", size).verdict)
+  expect verdicts == [:exceeded, :raised, :exceeded]
+}
+
+test "a withdrawn exception can't be used, and stays in the history" {
+  var budgets = web_and_cli()
+  budgets.record_exception("web", up_to(2000))
+  budgets.withdraw_exception("web", dropped)
+  expect budgets.history("web")[1..]
+    == [:exception_recorded(up_to(2000)), :exception_withdrawn(dropped)]
+  expect budgets.evaluate("web", "b2", 1500).verdict == :exceeded
+}
+
+test "an exception needs a known component, a person, a reason and room to rise" {
+  var budgets = web_and_cli()
+  blank = each("", " \t\n", "\u{a0}")
+  expect budgets.record_exception("wbe", up_to(2000)) fails :unknown_component
+  expect budgets.record_exception("web", Exception {
+    ..up_to(2000),
+    person: blank,
+  }) fails :blank_person
+
+  expect budgets.record_exception("web", Exception {
+    ..up_to(2000),
+    reason: blank,
+  }) fails :blank_reason
+
+  expect budgets.record_exception("web", up_to(1020)) fails :limit_not_above_budget
+  expect budgets == web_and_cli()
+}
+
+test "a withdrawal needs an open exception, a person and a reason" {
+  var budgets = web_and_cli()
+  budgets.record_exception("web", up_to(2000))
+  expect budgets.withdraw_exception("wbe", dropped) fails :unknown_component
+  expect budgets.withdraw_exception("cli", dropped) fails :no_open_exception
+  expect budgets.withdraw_exception("web", Withdrawal { ..dropped, person: "" }) fails :blank_person
+  expect budgets.withdraw_exception("web", Withdrawal { ..dropped, reason: "" }) fails :blank_reason
+  expect budgets.open_exception("web") == up_to(2000)
+}

@@ -14,12 +14,14 @@ pub type Verdict =
   | tightened  // It fit, and lowered the budget.
   | held       // It fit, and had no savings to keep.
   | flagged    // It fit, but the policy found it suspicious, so the budget stayed.
+  | raised     // It was too large, but an exception allowed the budget to rise.
   | exceeded   // It was too large. This is the only verdict that fails a build.
 
 pub data Decision { verdict: Verdict, budget: Budget }
 
-// Decides a build's verdict and the budget that it leaves. A new component has no budget.
-pub fn decide(budget: Budget?, size: Size, advice: Advice) -> Decision {
+// Decides a build's verdict and the budget that it leaves. A new component has no budget, and
+// `limit` is that of the open exception, if there is one.
+pub fn decide(budget: Budget?, limit: Size?, size: Size, advice: Advice) -> Decision {
   // A suspicious build that has to set a budget gets just enough for itself.
   wanted = match advice {
     :headroom(headroom) => size + headroom
@@ -27,7 +29,14 @@ pub fn decide(budget: Budget?, size: Size, advice: Advice) -> Decision {
   }
 
   current = budget else return Decision { verdict: :started, budget: wanted }
-  if size > current { return Decision { verdict: :exceeded, budget: current } }
+  if size > current {
+    if limit is some(highest) and size <= highest {
+      return Decision { verdict: :raised, budget: min(wanted, highest) }
+    }
+
+    return Decision { verdict: :exceeded, budget: current }
+  }
+
   if advice is :suspicious(_) { return Decision { verdict: :flagged, budget: current } }
   if wanted < current { return Decision { verdict: :tightened, budget: wanted } }
   Decision { verdict: :held, budget: current }
