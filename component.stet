@@ -1,5 +1,7 @@
 // One component's budget, and the history that accounts for it. Only this module can change either.
 
+must not panic
+
 import ./rules { Advice, Budget, Verdict }
 
 // One build of a component, and what it did to the budget.
@@ -89,6 +91,19 @@ pub fn Component.withdraw_exception(edit self, take withdrawal: Withdrawal) fail
   if @exception is none { fail :no_open_exception }
   @history.push(:exception_withdrawn(withdrawal))
   @exception = none
+}
+
+// Does again what a saved entry says was done, and returns whether that gives the same entry.
+pub fn Component.replay(edit self, entry: Entry) -> Bool {
+  claim if result { @history == old @history + [entry] }
+
+  match entry {
+    :evaluated(saved) => return @evaluate(saved.build, saved.size, saved.advice) == saved
+    :exception_recorded(exception) => @record_exception(exception) catch _ { return false }
+    :exception_withdrawn(withdrawal) => @withdraw_exception(withdrawal) catch _ { return false }
+  }
+
+  true
 }
 
 fn check_not_blank(person: Str, reason: Str) fails Refusal {

@@ -3,11 +3,12 @@
 pub module
 
 must be proved
-must not panic
+must only panic explicitly
 
 import ./component { Component }
 import ./policy as policies
 import ./rules
+import ./saved
 
 pub type Advice = rules.Advice
 pub type Budget = rules.Budget
@@ -17,6 +18,7 @@ pub type Evaluation = component.Evaluation
 pub type Exception = component.Exception
 pub type Withdrawal = component.Withdrawal
 pub type Refusal = component.Refusal
+pub type LoadError = saved.LoadError
 pub type Percent = policies.Percent
 pub type Review = policies.Review
 
@@ -38,6 +40,14 @@ pub fn Budgets.new() -> Budgets {
 
   Budgets { components: Map() }
 }
+
+// Reads what `to_json` wrote, and checks each entry against the rules and the entries before it.
+pub fn Budgets.from_json(source: [u8]) -> Budgets fails LoadError {
+  Budgets { components: saved.decode(source) }
+}
+
+// Writes every history, for the caller to keep until the next build.
+pub fn Budgets.to_json(self) -> Text { saved.encode(@components) }
 
 // The components that have a budget, in the order of their first builds.
 pub fn Budgets.names(self) -> List<Text> { @components.keys() }

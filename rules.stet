@@ -21,6 +21,8 @@ pub data Decision { verdict: Verdict, budget: Budget }
 
 // Decides a build's verdict and the budget that it leaves. A new component has no budget, and
 // `limit` is that of the open exception, if there is one.
+//
+// Saved histories are replayed through this, so a change to its answers would refuse old files.
 pub fn decide(budget: Budget?, limit: Size?, size: Size, advice: Advice) -> Decision {
   // A suspicious build that has to set a budget gets just enough for itself.
   wanted = match advice {

@@ -1,0 +1,72 @@
+import ./ratchet { Budgets, Exception, Withdrawal }
+
+// Files like this are in users' hands, so it has to go on loading.
+const sample = [
+  `{"histories":{"web":[`,
+  `{"evaluated":{"build":"b1","size":100,"advice":{"headroom":2},`,
+  `"verdict":"started","new_budget":102}},`,
+  `{"evaluated":{"build":"b2","size":1,"advice":{"suspicious":"tiny"},`,
+  `"verdict":"flagged","old_budget":102,"new_budget":102}},`,
+  `{"exception_recorded":{"person":"Ann","reason":"maps","limit":200}},`,
+  `{"evaluated":{"build":"b3","size":150,"advice":{"headroom":3},`,
+  `"verdict":"raised","old_budget":102,"new_budget":153}},`,
+  `{"exception_recorded":{"person":"Bo","reason":"fonts","limit":300}},`,
+  `{"exception_withdrawn":{"person":"Cy","reason":"too high"}},`,
+  `{"exception_recorded":{"person":"Cy","reason":"one font","limit":250}}`,
+  `]}}`,
+].join("")
+
+test "the saved form has every kind of entry, and gives back the budget and the open exception" {
+  var budgets = Budgets.new()
+  _ = budgets.evaluate("web", "b1", 100)
+  _ = budgets.evaluate("web", "b2", 1, _ => :suspicious("tiny"))
+  budgets.record_exception("web", Exception { person: "Ann", reason: "maps", limit: 200 })
+  _ = budgets.evaluate("web", "b3", 150)
+  budgets.record_exception("web", Exception { person: "Bo", reason: "fonts", limit: 300 })
+  budgets.withdraw_exception("web", Withdrawal { person: "Cy", reason: "too high" })
+  budgets.record_exception("web", Exception { person: "Cy", reason: "one font", limit: 250 })
+  expect budgets.to_json() == json.pretty(sample)
+
+  loaded = Budgets.from_json(sample)
+  expect loaded.history("web") == budgets.history("web")
+  expect loaded.budget("web") == 153 and loaded.open_exception("web")?.limit == 250
+}
+
+test "any name, label and size reads back" (name: Text, build: Text, size: Size, headroom: Size) {
+  var budgets = Budgets.new()
+  _ = budgets.evaluate(name, build, size, _ => :headroom(headroom))
+  expect Budgets.from_json(budgets.to_json()).history(name) == budgets.history(name)
+}
+
+test "an edit that breaks the rules is refused, at the entry that it spoils" {
+  (before, after, index) = each(
+    (`"new_budget":153`, `"new_budget":154`, 3),
+    (`"limit":200`, `"limit":149`, 3),
+    (`{"exception_recorded":{"person":"Ann","reason":"maps","limit":200}},`, "", 2),
+    (`"reason":"maps"`, `"reason":""`, 2),
+    (`"verdict":"flagged"`, `"verdict":"held"`, 1),
+    (`{"exception_recorded":{"person":"Bo","reason":"fonts","limit":300}},`, "", 4),
+  )
+
+  expect Budgets.from_json(sample.replace(before, after)) fails LoadError.breaks_rules("web", index)
+}
+
+test "a damaged file is never taken for an empty one" {
+  source = each("", `{}`, `{"histories":null}`, sample[..sample.size - 1])
+  expect Budgets.from_json(source) fails :malformed(_)
+}
+
+test "a negative size, an unknown field or a second history for one name is refused" {
+  (before, after) = each(
+    (`"size":100`, `"size":-100`),
+    (`"size":100`, `"size":100,"note":"hi"`),
+    (`{"web":[`, `{"web":[],"web":[`),
+  )
+
+  expect Budgets.from_json(sample.replace(before, after)) fails :malformed(_)
+}
+
+test "there may be no components, but none may have an empty history" {
+  expect Budgets.from_json(Budgets.new().to_json()).names().is_empty()
+  expect Budgets.from_json(`{"histories":{"web":[]}}`) fails :empty_history("web")
+}
