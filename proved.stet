@@ -1,0 +1,48 @@
+// Laws about a run of builds. This file is only here for its proofs, and users can't import it.
+
+import ./ratchet { Advice, Budgets }
+
+// A build of any component, with anything that a policy might say about it. If there's no advice,
+// the policy fails.
+pub data Build { name: Text, size: Size, advice: Advice? }
+
+data PolicyFailed {}
+
+fn Build.advise(self) -> Advice { @advice else fail PolicyFailed {} }
+
+// However many builds come, and whatever their policies say, a component can't creep upward:
+// nothing larger than its budget or its open exception's limit gets through until a person acts.
+pub fn largest_that_passes(edit budgets: Budgets, name: Str, builds: [Build]) -> Size {
+  require budgets.budget(name) is not none
+
+  claim result <= ceiling(old budgets, name)
+  claim ceiling(budgets, name) <= ceiling(old budgets, name)
+
+  var largest: Size = 0
+  for build in builds {
+    invariant budgets.budget(name) is not none
+    invariant largest <= ceiling(old budgets, name)
+    invariant ceiling(budgets, name) <= ceiling(old budgets, name)
+
+    evaluation = budgets.evaluate(build.name, "", build.size, _ => build.advise()) catch _ {
+      continue
+    }
+
+    if build.name == name and evaluation.passed() { largest = max(largest, build.size) }
+  }
+
+  largest
+}
+
+spec fn ceiling(budgets: Budgets, name: Str) -> Int {
+  max(budgets.budget(name) else 0, budgets.open_exception(name)?.limit else 0)
+}
+
+// Running a build again never changes whether it passes, even under another policy.
+pub fn rerun_agrees(edit budgets: Budgets, name: Str, size: Size, advice: [Advice; 2]) -> Bool {
+  claim result
+
+  first = budgets.evaluate(name, "", size, _ => advice[0])
+  second = budgets.evaluate(name, "", size, _ => advice[1])
+  second.passed() == first.passed()
+}
