@@ -15,3 +15,10 @@ SPEC.md leaves these open. Each says what the package does today.
 5. A build passes exactly when its size is within the budget that it leaves, so the same size passes next time.
 6. History only grows. Each evaluation adds an entry, and nothing, the policy included, changes or removes one.
 7. What happens to one component never touches another.
+
+## Other rules
+- A flagged build that has to set a budget, as a first build or by an exception, gets no headroom. Its verdict is still `:started` or `:raised`, and the flag is in its `advice`.
+- A budget can tighten without the size dropping, if the policy now asks for less headroom or has stopped flagging it.
+- Recording an exception doesn't move the budget, and one for a component that has never been built is refused.
+- Names are compared exactly, and a component is never forgotten. A build's label needn't be unique, so a rerun adds another entry.
+- `recent_sizes` is newest first, and counts flagged builds but not failed ones.
