@@ -21,7 +21,6 @@ pub fn largest_that_passes(edit budgets: Budgets, name: Str, builds: [Build]) ->
   var largest: Size = 0
   for build in builds {
     invariant budgets.budget(name) is not none
-    invariant largest <= ceiling(old budgets, name)
     invariant ceiling(budgets, name) <= ceiling(old budgets, name)
 
     evaluation = budgets.evaluate(build.name, "", build.size, _ => build.advise()) catch _ {

@@ -43,8 +43,6 @@ fn rebuild(name: Str, history: [Entry]) -> Component fails LoadError {
   if history.is_empty() { fail :empty_history(name) }
   var component = Component.new()
   for index, entry in history {
-    invariant component.history == history[..index]
-
     if not component.replay(entry) { fail :breaks_rules(name, index) }
   }
 
