@@ -54,6 +54,7 @@ pub type Component {
   claim @budget == budget_after(@history)
   claim @exception == exception_after(@history)
   claim if @exception is some(open) { not open.person.is_blank() and not open.reason.is_blank() }
+  claim if @exception is some(open) { @budget is some(budget) and budget < open.limit }
 
 pub fn Component.new() -> Component { Component {} }
 

@@ -110,9 +110,28 @@ pub fn Budgets.evaluate<E>(
     result.passed() == (open is some(exception) and size <= exception.limit)
   }
 
-  claim if succeeds and before is some(budget) {
-    @open_exception(name) == if result.new_budget > budget { none } else { open }
+  claim if succeeds {
+    @open_exception(name)
+      == if before is some(budget) and result.new_budget <= budget { open } else { none }
   }
+
+  // A first or a raised budget is just what the build needs, however high the limit is.
+  claim if succeeds and before is none { result.new_budget == needs(size, result.advice) }
+  claim if succeeds and before is some(budget) and size > budget {
+    if open is some(exception) and size <= exception.limit {
+      result.new_budget == min(exception.limit, needs(size, result.advice))
+    } else {
+      result.new_budget == budget
+    }
+  }
+
+  // Whatever else happens, a build that passes leaves no more room than its policy asked for.
+  claim if succeeds and result.passed() and result.advice is :headroom(headroom) {
+    result.new_budget - size <= headroom
+  }
+
+  // Tooling acts on the verdict, as when it refuses a renamed component for being `:started`.
+  claim if succeeds { result.verdict == verdict_for(result) }
 
   advice = policy(Review { name, size, budget: @budget(name), history: @history(name) })
   edit found = @components.get_or_insert(name, Component.new())
@@ -120,7 +139,11 @@ pub fn Budgets.evaluate<E>(
 }
 
 // Leaves a headroom of 2%, and flags nothing.
-pub fn default_policy(review: Review) -> Advice { review.percent_headroom(2) }
+pub fn default_policy(review: Review) -> Advice {
+  claim result is :headroom(bytes) and 0 <= bytes * 50 - review.size < 50
+
+  review.percent_headroom(2)
+}
 
 // Lets the next build that exceeds this component's budget raise it, to at most the exception's
 // limit. It takes the place of any exception that's still open.
@@ -175,6 +198,20 @@ spec fn rises_only_by_exception(name: Str, before: Budgets, after: Budgets) -> B
     and before.history(name).has(:exception_recorded(exception))
     and not exception.person.is_blank()
     and not exception.reason.is_blank()
+}
+
+// A build that's in doubt gets no headroom.
+spec fn needs(size: Size, advice: Advice) -> Int {
+  if advice is :headroom(headroom) { size + headroom } else { size }
+}
+
+// The verdict that describes what an evaluation did to its budget.
+spec fn verdict_for(evaluation: Evaluation) -> Verdict {
+  was = evaluation.old_budget else return :started
+  if evaluation.new_budget > was { return :raised }
+  if evaluation.new_budget < was { return :tightened }
+  if evaluation.size > was { return :exceeded }
+  if evaluation.advice is :suspicious(_) { :flagged } else { :held }
 }
 
 spec fn is_prefix(earlier: [Entry], later: [Entry]) -> Bool {
