@@ -1,6 +1,6 @@
 // Laws about a run of builds. This file is only here for its proofs, and users can't import it.
 
-import ./ratchet { Advice, Budgets }
+import ./ratchet { Advice, Budgets, Review }
 
 // A build of any component, with anything that a policy might say about it. If there's no advice,
 // the policy fails.
@@ -44,4 +44,20 @@ pub fn rerun_agrees(edit budgets: Budgets, name: Str, size: Size, advice: [Advic
   first = budgets.evaluate(name, "", size, _ => advice[0])
   second = budgets.evaluate(name, "", size, _ => advice[1])
   second.passed() == first.passed()
+}
+
+// A policy is shown its own component's whole history, and its answer is the one that's used. This
+// one gives its advice only if the review is right in every part, and fails if it isn't.
+pub fn policy_is_heard(edit budgets: Budgets, name: Str, size: Size, advice: Advice) -> Bool {
+  claim succeeds and result
+
+  before = copy budgets
+  evaluation = budgets.evaluate(name, "", size, review => {
+    if review.name != name or review.size != size { fail PolicyFailed {} }
+    if review.budget != before.budget(name) { fail PolicyFailed {} }
+    if review.history != before.history(name) { fail PolicyFailed {} }
+    advice
+  })
+
+  evaluation.advice == advice
 }

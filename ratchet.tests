@@ -1,3 +1,5 @@
+import system { FakeLog }
+
 test "a component that was never built has no budget or history" {
   budgets = Budgets.new()
   expect budgets.budget("app") is none
@@ -48,6 +50,29 @@ test "a policy sees its own component as it was before the build" {
   })
 
   expect second.advice == :headroom(7) and second.new_budget == 57
+}
+
+test "a policy sees all of a long history" {
+  var budgets = Budgets.new()
+  first = budgets.evaluate("web", "b0", 100)
+  for earlier in 1..=5000 {
+    _ = budgets.evaluate("web", "b{earlier}", 100, review => {
+      expect review.history.size == earlier and review.history[0] == :evaluated(first)
+      :headroom(2)
+    })
+  }
+}
+
+test "a policy is asked once for each build, whatever the verdict" with Log = FakeLog.new() {
+  var budgets = Budgets.new()
+  for size in [100, 50, 50, 200] {
+    _ = budgets.evaluate("web", "b", size, _ => {
+      Log.line("asked")
+      :headroom(0)
+    })
+  }
+
+  expect Log.line.calls.size == 4
 }
 
 test "no headroom is large enough to raise a budget" {
