@@ -9,13 +9,30 @@ pub data Review { name: Str, size: Size, budget: Budget?, history: [Entry] }
 // The sizes of the last `count` builds that passed, newest first. That includes flagged builds, so
 // a policy can come to trust a drop that lasts.
 pub fn Review.recent_sizes(self, count: Size) -> List<Size> {
+  spec passed = passing_sizes(@history)
+
+  claim result == passed[..min(count, passed.size)]
+
   var sizes = List<Size>()
-  for entry in reverse @history {
+  for at, entry in reverse @history {
+    invariant sizes.size <= count and sizes + passing_sizes(@history[..at]) == passed
+
     if sizes.size >= count { break }
     if entry is :evaluated(evaluation) and evaluation.passed() { sizes.push(evaluation.size) }
   }
 
   sizes
+}
+
+// The sizes of all the builds that passed, newest first.
+spec fn passing_sizes(history: [Entry]) -> [Size] {
+  last = history.last() else return []
+  earlier = passing_sizes(history[..history.size - 1])
+  if last is :evaluated(build) and build.verdict != :exceeded {
+    [build.size] + earlier
+  } else {
+    earlier
+  }
 }
 
 pub type Percent = Int where 0 <= it <= 100
