@@ -55,6 +55,10 @@ pub type Component {
   claim @exception == exception_after(@history)
   claim if @exception is some(open) { not open.person.is_blank() and not open.reason.is_blank() }
   claim if @exception is some(open) { @budget is some(budget) and budget < open.limit }
+  claim is_lawful(@history)
+
+  // Even in a history that was loaded from a file, an exception accounts for every rise.
+  claim every at in 0..@history.size { not is_unexcused_rise(@history[..at], @history[at]) }
 
 pub fn Component.new() -> Component { Component {} }
 
@@ -96,6 +100,7 @@ pub fn Component.withdraw_exception(edit self, take withdrawal: Withdrawal) fail
 
 // Does again what a saved entry says was done, and returns whether that gives the same entry.
 pub fn Component.replay(edit self, entry: Entry) -> Bool {
+  claim result == may_follow(old @history, entry)
   claim if result { @history == old @history + [entry] }
 
   match entry {
@@ -110,6 +115,37 @@ pub fn Component.replay(edit self, entry: Entry) -> Bool {
 fn check_not_blank(person: Str, reason: Str) fails Refusal {
   if person.is_blank() { fail :blank_person }
   if reason.is_blank() { fail :blank_reason }
+}
+
+// Whether the rules would have made each entry of a history, given the entries before it.
+pub spec fn is_lawful(history: [Entry]) -> Bool {
+  every at in 0..history.size { may_follow(history[..at], history[at]) }
+}
+
+spec fn may_follow(earlier: [Entry], entry: Entry) -> Bool {
+  budget = budget_after(earlier)
+  open = exception_after(earlier)
+  match entry {
+    :evaluated(build) => {
+      decision = rules.decide(budget, open?.limit, build.size, build.advice)
+      build.old_budget == budget
+        and build.new_budget == decision.budget
+        and build.verdict == decision.verdict
+    }
+    :exception_recorded(exception) => budget is some(current)
+      and current < exception.limit
+      and not exception.person.is_blank()
+      and not exception.reason.is_blank()
+    :exception_withdrawn(withdrawal) =>
+      open is not none and not withdrawal.person.is_blank() and not withdrawal.reason.is_blank()
+  }
+}
+
+// This doesn't call `decide`, so it can't share a mistake with it, as `may_follow` would.
+spec fn is_unexcused_rise(earlier: [Entry], entry: Entry) -> Bool {
+  :evaluated(build) = entry else return false
+  was = budget_after(earlier) else return false
+  build.new_budget > max(was, exception_after(earlier)?.limit else 0)
 }
 
 // The budget that the latest build in a history left.

@@ -2,7 +2,7 @@
 // can't bring in a budget that the rules wouldn't have given.
 
 import json { Json }
-import ./component { Component, Entry }
+import ./component { Component, Entry, is_lawful }
 
 data Saved { histories: Map<Text, List<Entry>> }
 Saved is Json { is_saved = true }
@@ -38,6 +38,7 @@ pub fn decode(source: [u8]) -> Map<Text, Component> fails LoadError {
 }
 
 fn rebuild(name: Str, history: [Entry]) -> Component fails LoadError {
+  claim succeeds == (not history.is_empty() and is_lawful(history))
   claim if succeeds { result.history == history }
 
   if history.is_empty() { fail :empty_history(name) }
