@@ -1,6 +1,7 @@
-// Laws about a run of builds. This file is only here for its proofs, and users can't import it.
+// Laws about several calls. This file is only here for its proofs, and users can't import it.
 
-import ./ratchet { Advice, Budgets, Review }
+import json
+import ./ratchet { Advice, Budgets, LoadError, Review }
 
 // A build of any component, with anything that a policy might say about it. If there's no advice,
 // the policy fails.
@@ -60,4 +61,21 @@ pub fn policy_is_heard(edit budgets: Budgets, name: Str, size: Size, advice: Adv
   })
 
   evaluation.advice == advice
+}
+
+// Saving and loading loses nothing, however many components and entries there are.
+pub fn reloaded(budgets: Budgets) -> Budgets fails LoadError {
+  claim if succeeds { result.names() == budgets.names() }
+  claim if succeeds {
+    every name: Text {
+      result.history(name) == budgets.history(name)
+        and result.budget(name) == budgets.budget(name)
+        and result.open_exception(name) == budgets.open_exception(name)
+    }
+  }
+
+  // It always loads, as long as `json.pretty` doesn't spoil the text (see `saved.encode`).
+  claim succeeds or json.has_lone_surrogate(budgets.to_json())
+
+  Budgets.from_json(budgets.to_json())
 }

@@ -24,6 +24,9 @@ pub type Review = policies.Review
 
 // Every component's budget and history.
 pub type Budgets { components: Map<Text, Component> }
+  // An empty history could be saved, but wouldn't load.
+  claim saved.are_all_built(@components)
+
   // The earlier history is always a prefix of the later one.
   claim every pub method {
     every name: Text { is_prefix((old self).history(name), @history(name)) }
@@ -43,6 +46,8 @@ pub fn Budgets.new() -> Budgets {
 
 // Reads what `to_json` wrote, and checks each entry against the rules and the entries before it.
 pub fn Budgets.from_json(source: [u8]) -> Budgets fails LoadError {
+  claim if succeeds { saved.holds(source, result.components) }
+
   Budgets { components: saved.decode(source) }
 }
 
@@ -50,7 +55,11 @@ pub fn Budgets.from_json(source: [u8]) -> Budgets fails LoadError {
 pub fn Budgets.to_json(self) -> Text { saved.encode(@components) }
 
 // The components that have a budget, in the order of their first builds.
-pub fn Budgets.names(self) -> List<Text> { @components.keys() }
+pub fn Budgets.names(self) -> List<Text> {
+  claim every name: Text { result.has(name) == (@budget(name) is not none) }
+
+  @components.keys()
+}
 
 // Returns none if the component has never been built.
 pub fn Budgets.budget(self, name: Str) -> Budget? { (try @components.get(name)).budget }

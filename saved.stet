@@ -24,16 +24,46 @@ LoadError is Shown {
 }
 
 pub fn encode(components: Map<Text, Component>) -> Text {
+  // `decode_strict` refuses half a surrogate pair. `pretty` never writes one, but it doesn't claim
+  // that, so it's left to saved.tests.
+  claim if not json.has_lone_surrogate(json.unmarked(result)) { holds(result, components) }
+
   var histories = Map<Text, List<Entry>>()
   for name, component in components { histories[name] = component.history }
-  json.pretty(json.encode(Saved { histories }))
+  saved = Saved { histories }
+  prove has_histories_of(saved, components)
+  text = json.pretty(json.encode(saved))
+  prove json.unmarked(text) == text.bytes
+  prove if not json.has_lone_surrogate(text) { json.means_strictly(text, saved) }
+  text
 }
 
 pub fn decode(source: [u8]) -> Map<Text, Component> fails LoadError {
+  claim if succeeds {
+    holds(source, result) and not json.has_lone_surrogate(json.unmarked(source))
+  }
+
+  claim if succeeds { are_all_built(result) }
+  claim every written: Map<Text, Component> {
+    if holds(source, written) and are_all_built(written) {
+      succeeds and have_same_histories(result, written)
+    }
+  }
+
   // A field that was skipped here would be missing from the history after the next save.
   saved = json.decode_strict<Saved>(source) catch e { fail :malformed("{e}") }
   var components = Map<Text, Component>()
-  for name, history in saved.histories { components[name] = rebuild(name, history) }
+  for name, history in saved.histories {
+    invariant components.size + _rest.size() == saved.histories.size
+    invariant components.keys() == saved.histories.keys()[..components.size]
+    invariant every loaded, component in components {
+      saved.histories.get(loaded) == component.history
+    }
+
+    components[name] = rebuild(name, history)
+  }
+
+  prove has_histories_of(saved, components)
   components
 }
 
@@ -48,4 +78,24 @@ fn rebuild(name: Str, history: [Entry]) -> Component fails LoadError {
   }
 
   component
+}
+
+// Whether a text has the whole history of each of these components, in order, and of no others.
+pub spec fn holds(source: [u8], components: Map<Text, Component>) -> Bool {
+  is_utf8(json.unmarked(source)) and any saved: Saved {
+    json.means_strictly(json.unmarked(source), saved) and has_histories_of(saved, components)
+  }
+}
+
+spec fn has_histories_of(saved: Saved, components: Map<Text, Component>) -> Bool {
+  saved.histories.keys() == components.keys()
+    and every name, component in components { saved.histories.get(name) == component.history }
+}
+
+pub spec fn are_all_built(components: Map<Text, Component>) -> Bool {
+  every _, component in components { not component.history.is_empty() }
+}
+
+spec fn have_same_histories(a: Map<Text, Component>, b: Map<Text, Component>) -> Bool {
+  a.keys() == b.keys() and every name: Text { a.get(name)?.history == b.get(name)?.history }
 }

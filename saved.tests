@@ -38,6 +38,35 @@ test "any name, label and size reads back" (name: Text, build: Text, size: Size,
   expect Budgets.from_json(budgets.to_json()).history(name) == budgets.history(name)
 }
 
+test "a long history reads back whole, with the savings at its end" {
+  var budgets = Budgets.new()
+  for build in 1..=2500 { _ = budgets.evaluate("web", "b{build}", 1000) }
+  _ = budgets.evaluate("web", "cleanup", 500)
+
+  var loaded = Budgets.from_json(budgets.to_json())
+  expect loaded.history("web") == budgets.history("web") and loaded.budget("web") == 510
+  expect not loaded.evaluate("web", "regrown", 1000).passed()
+}
+
+// The proof that a saved file always loads needs its text to have no half of a surrogate pair.
+fn expect_reads_back(text: Str) {
+  var budgets = Budgets.new()
+  _ = budgets.evaluate(text, text, 100, _ => :suspicious(text))
+  budgets.record_exception(text, Exception { person: "A{text}", reason: "{text}.", limit: 200 })
+  budgets.withdraw_exception(text, Withdrawal { person: "{text}.", reason: "B{text}" })
+  expect not json.has_lone_surrogate(budgets.to_json())
+  expect Budgets.from_json(budgets.to_json()) == budgets
+}
+
+test "any text reads back, in every field" (text: Text) { expect_reads_back(text) }
+
+test "text that looks like an escape or like JSON reads back" {
+  parts = [`\ud83d`, `\ude00`, `\`, `"`, `{"a":[1, 2]}`, "\u{1f600}", "\u{feff}", "\u{0}", "\n"]
+  for first in parts {
+    for second in parts { expect_reads_back("{first}{second}") }
+  }
+}
+
 test "an edit that breaks the rules is refused, at the entry that it spoils" {
   (before, after, index) = each(
     (`"new_budget":153`, `"new_budget":154`, 3),
