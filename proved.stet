@@ -4,8 +4,8 @@ import json
 import ./ratchet { Advice, Budgets, LoadError, Review }
 
 // A build of any component, with anything that a policy might say about it. If there's no advice,
-// the policy fails.
-pub data Build { name: Text, size: Size, advice: Advice? }
+// the policy fails. It may start by loading what the build before it saved.
+pub data Build { name: Text, size: Size, advice: Advice?, reloads: Bool }
 
 data PolicyFailed {}
 
@@ -16,14 +16,24 @@ fn Build.advise(self) -> Advice { @advice else fail PolicyFailed {} }
 pub fn largest_that_passes(edit budgets: Budgets, name: Str, builds: [Build]) -> Size {
   require budgets.budget(name) is not none
 
-  claim result <= ceiling(old budgets, name)
+  // Only loading can end a run early, and `reloaded` says when.
+  claim if not builds.any(build => build.reloads) { succeeds }
+  claim if succeeds { result <= ceiling(old budgets, name) }
   claim ceiling(budgets, name) <= ceiling(old budgets, name)
 
+  // Nor does a build go unrecorded.
+  claim if succeeds {
+    budgets.history(name).size == (old budgets).history(name).size + judged(builds, name)
+  }
+
   var largest: Size = 0
-  for build in builds {
+  for at, build in builds {
+    invariant budgets.history(name).size
+      == (old budgets).history(name).size + judged(builds[..at], name)
     invariant budgets.budget(name) is not none
     invariant ceiling(budgets, name) <= ceiling(old budgets, name)
 
+    if build.reloads { budgets = reloaded(budgets) }
     evaluation = budgets.evaluate(build.name, "", build.size, _ => build.advise()) catch _ {
       continue
     }
@@ -32,6 +42,10 @@ pub fn largest_that_passes(edit budgets: Budgets, name: Str, builds: [Build]) ->
   }
 
   largest
+}
+
+spec fn judged(builds: [Build], name: Str) -> Int {
+  builds.count(build => build.name == name and build.advice is not none)
 }
 
 spec fn ceiling(budgets: Budgets, name: Str) -> Int {
