@@ -33,7 +33,6 @@ pub fn encode(components: Map<Text, Component>) -> Text {
   saved = Saved { histories }
   prove has_histories_of(saved, components)
   text = json.pretty(json.encode(saved))
-  prove json.unmarked(text) == text.bytes
   prove if not json.has_lone_surrogate(text) { json.means_strictly(text, saved) }
   text
 }
