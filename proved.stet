@@ -5,7 +5,7 @@ import ./ratchet { Advice, Budgets, LoadError, Review }
 
 // A build of any component, with anything that a policy might say about it. If there's no advice,
 // the policy fails. It may start by loading what the build before it saved.
-pub data Build { name: Text, size: Size, advice: Advice?, reloads: Bool }
+pub data Build { name: Text, label: Text, size: Size, advice: Advice?, reloads: Bool }
 
 data PolicyFailed {}
 
@@ -34,7 +34,12 @@ pub fn largest_that_passes(edit budgets: Budgets, name: Str, builds: [Build]) ->
     invariant ceiling(budgets, name) <= ceiling(old budgets, name)
 
     if build.reloads { budgets = reloaded(budgets) }
-    evaluation = budgets.evaluate(build.name, "", build.size, _ => build.advise()) catch _ {
+    evaluation = budgets.evaluate(
+      build.name,
+      build.label,
+      build.size,
+      _ => build.advise(),
+    ) catch _ {
       continue
     }
 
@@ -63,11 +68,17 @@ pub fn rerun_agrees(edit budgets: Budgets, name: Str, size: Size, advice: [Advic
 
 // A policy is shown its own component's whole history, and its answer is the one that's used. This
 // one gives its advice only if the review is right in every part, and fails if it isn't.
-pub fn policy_is_heard(edit budgets: Budgets, name: Str, size: Size, advice: Advice) -> Bool {
+pub fn policy_is_heard(
+  edit budgets: Budgets,
+  name: Str,
+  build: Str,
+  size: Size,
+  advice: Advice,
+) -> Bool {
   claim succeeds and result
 
   before = copy budgets
-  evaluation = budgets.evaluate(name, "", size, review => {
+  evaluation = budgets.evaluate(name, build, size, review => {
     if review.name != name or review.size != size { fail PolicyFailed {} }
     if review.budget != before.budget(name) { fail PolicyFailed {} }
     if review.history != before.history(name) { fail PolicyFailed {} }
