@@ -15,6 +15,9 @@ SPEC.md leaves these open. Each says what the package does today.
 5. A build passes exactly when its size is within the budget that it leaves, so the same size passes next time.
 6. History only grows. Each evaluation adds an entry, and nothing, the policy included, changes or removes one.
 7. What happens to one component never touches another.
+8. A first or a raised budget is no more than the build's size plus the headroom, however high the exception's limit is.
+9. A policy is shown its component's whole history, and can only read.
+10. Saving and loading gives back every component, with its whole history, its budget and its open exception. So these rules hold from one build to the next.
 
 ## Other rules
 - A flagged build that has to set a budget, as a first build or by an exception, gets no headroom. Its verdict is still `:started` or `:raised`, and the flag is in its `advice`.

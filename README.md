@@ -69,12 +69,28 @@ The package does no I/O. Save `Budgets.new().to_json()` once, and then load and 
 To try a branch that may never be merged, evaluate it and don't save. Loading replays each history, and refuses an entry that the rules wouldn't have made. It can't tell if a history was cut short or consistently rewritten, or whether a person is who they say, so control who may write the file.
 
 ## What's proved
-These hold for every size, and whatever a policy answers.
+These hold for every size and every length of history, and whatever a policy answers.
 - A budget rises only if that component's history already has an open exception, with a person and a reason, and never above its limit. The rise closes the exception.
+- A first budget is exactly the size plus the headroom. So is a raised one, unless the limit is lower. A flagged build gets no headroom.
 - A build that fits never raises its budget. It leaves the lower of the old budget and its size plus the headroom, or the old budget if it's flagged.
 - A build that exceeds its budget never tightens it, and passes exactly when an open exception's limit covers it.
-- A build passes exactly when it fits the budget that it leaves.
-- Each evaluation, exception and withdrawal adds one entry to the history, and no call changes or removes one. A call that fails changes nothing, and no call touches another component.
-- Once a component has a budget, no run of builds lets it grow past that budget, or past the limit of an exception that was open when the run began (proved.stet).
+- A build passes exactly when it fits the budget that it leaves, and its verdict is the one in the table above.
+- Each evaluation, exception and withdrawal adds one entry to the history, and no method changes or removes one. A call that fails changes nothing, and no call touches another component.
+- A policy is shown the right name, size and budget, and the component's whole history, and its answer is the one that's used. `recent_sizes`, `percent_headroom` and `default_policy` give exactly what's described.
+- Loading what was saved never gives anything but the same components, in the same order, with the same histories, budgets and open exceptions.
+- Any file that loads gives just the histories that are written in it, and in each of them an exception accounts for every rise.
+- Once a component has a budget, no run of builds lets it grow past that budget, or past the limit of an exception that was open when the run began, even if the run saves and loads between builds.
 
-Only tested: that the policy is shown the right history and its answer is the one used, `recent_sizes`, the exact value of a first or a raised budget, which passing verdict is named, and saving and loading. Generated runs are compared with a plain model. A size or a limit outside 0 to 2^56 is a caller's mistake, which panics, so convert outside numbers with `Size.of`.
+The claims are in ratchet.stet, and those about several calls are in proved.stet.
+
+**Where the proofs stop.**
+- A saved file is proved to load as long as it has no escape for half a surrogate pair, such as a lone `\ud83d`. That `to_json` never writes one is only tested, since Stet's `json.pretty` doesn't claim it. Such a file would be refused, and not misread.
+- They go from the text that `to_json` returns to the text that `from_json` is given. Keeping that text safe and current is up to you.
+- `evaluate` is proved for policies that give any answer or fail. A policy that panics or never returns is outside the proofs.
+- They assume the claims of Stet's standard library, which includes its JSON.
+
+**Checked by the compiler:** a policy can't edit the history, or write or remove a file. test/misuse.sh checks that such programs are still refused.
+
+**Only tested:** that a policy is asked just once, that the default policy is the one used when none is passed, that files from earlier versions still load, which reason a refusal or a load error gives, and that the lock in the example above keeps jobs apart. Generated runs are also compared with a plain model, and test/large.stet saves and loads 200,000 entries.
+
+**Checked at run time:** a size or a limit outside 0 to 2^56, or a percent outside 0 to 100, is a caller's mistake, which panics. So convert outside numbers with `Size.of`.

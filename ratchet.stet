@@ -27,7 +27,8 @@ pub type Budgets { components: Map<Text, Component> }
   // An empty history could be saved, but wouldn't load.
   claim saved.are_all_built(@components)
 
-  // The earlier history is always a prefix of the later one.
+  // The earlier history is always a prefix of the later one. This claim and the next don't cover
+  // a plain function, so whatever edits a Budgets has to be a method.
   claim every pub method {
     every name: Text { is_prefix((old self).history(name), @history(name)) }
   }
