@@ -91,6 +91,6 @@ The claims are in ratchet.stet, and those about several calls are in proved.stet
 
 **Checked by the compiler:** a policy can't edit the history, or write or remove a file. test/misuse.sh checks that such programs are still refused.
 
-**Only tested:** that a policy is asked just once, that the default policy is the one used when none is passed, that files from earlier versions still load, which reason a refusal or a load error gives, and that the lock in the example above keeps jobs apart. Generated runs are also compared with a plain model, and test/large.stet saves and loads 200,000 entries.
+**Only tested:** that a policy is asked just once, that the default policy is the one used when none is passed, that the saved format stays the same, which reason a refusal or a load error gives, and that the lock in the example above keeps jobs apart. Generated runs are also compared with a plain model, and test/large.stet saves and loads 200,000 entries.
 
 **Checked at run time:** a size or a limit outside 0 to 2^56, or a percent outside 0 to 100, is a caller's mistake, which panics. So convert outside numbers with `Size.of`.
