@@ -50,21 +50,29 @@ The default policy leaves a headroom of 2%, rounded up, and flags nothing, so a 
 A policy is a `readonly fn`. It may log or read a file, but one that edits the history or writes a file doesn't compile. If it fails, `evaluate` passes the failure on.
 
 ## Keeping budgets between builds
-The package does no I/O. Save `Budgets.new().to_json()` once, and then load and save under a lock, so that two jobs can't overwrite each other's entries. Treat a missing file as an error, since starting afresh would forget every budget.
+The package does no I/O. Create the file once, with `io.save_new(file, Budgets.new().to_json())`. Then make every change to it inside `io.update`, exceptions included, so that two jobs can't overwrite each other's entries. Treat a missing file as an error, since starting afresh would forget every budget.
 
     import io
     import tools/ratchet { Budgets }
 
-    fn check_build(build: Str, sizes: Map<Text, Size>) -> Bool {
-      _lock = io.lock("./")
-      var budgets = Budgets.from_json(io.read("budgets.json")), all_passed = true
-      for name, size in sizes {
-        if not budgets.evaluate(name, build, size).passed() { all_passed = false }
-      }
+    data MissingBudgets {}
 
-      io.save("budgets.json", budgets.to_json())
+    fn check_build(file: Path, build: Str, sizes: Map<Text, Size>) -> Bool {
+      var all_passed = false
+      io.update(file, saved => {
+        var budgets = Budgets.from_json(saved else fail MissingBudgets {})
+        all_passed = true  // This closure runs again if something else changes the file meanwhile.
+        for name, size in sizes {
+          if not budgets.evaluate(name, build, size).passed() { all_passed = false }
+        }
+
+        budgets.to_json().into_bytes()
+      })
+
       all_passed
     }
+
+Jobs on one machine take turns, even if they reach the file by a symbolic link. Jobs on several machines need a lock or a transaction of your own.
 
 To try a branch that may never be merged, evaluate it and don't save. Loading replays each history, and refuses an entry that the rules wouldn't have made. It can't tell if a history was cut short or consistently rewritten, or whether a person is who they say, so control who may write the file.
 
@@ -91,6 +99,6 @@ The claims are in ratchet.stet, and those about several calls are in proved.stet
 
 **Checked by the compiler:** a policy can't edit the history, or write or remove a file. test/misuse.sh checks that such programs are still refused.
 
-**Only tested:** that a policy is asked just once, that the default policy is the one used when none is passed, that the saved format stays the same, which reason a refusal or a load error gives, and that the lock in the example above keeps jobs apart. Generated runs are also compared with a plain model, and test/large.stet saves and loads 200,000 entries.
+**Only tested:** that a policy is asked just once, that the default policy is the one used when none is passed, that the saved format stays the same, which reason a refusal or a load error gives, and that the example above keeps jobs apart. Generated runs are also compared with a plain model, and test/large.stet saves and loads 200,000 entries.
 
 **Checked at run time:** a size or a limit outside 0 to 2^56, or a percent outside 0 to 100, is a caller's mistake, which panics. So convert outside numbers with `Size.of`.

@@ -8,25 +8,30 @@ import tasks
 
 with Fs, Disk, FileInfo, FileControl = FakeDisk.new()
 
-// Tasks share one working folder, so `folder` stands for the one that a job runs in.
-fn check_build(folder: Path, build: Str, sizes: Map<Text, Size>) -> Bool {
-  _lock = io.lock("{folder}/")
-  var budgets = Budgets.from_json(io.read("{folder}/budgets.json")), all_passed = true
-  for name, size in sizes {
-    if not budgets.evaluate(name, build, size).passed() { all_passed = false }
-  }
+data MissingBudgets {}
 
-  io.save("{folder}/budgets.json", budgets.to_json())
+fn check_build(file: Path, build: Str, sizes: Map<Text, Size>) -> Bool {
+  var all_passed = false
+  io.update(file, saved => {
+    var budgets = Budgets.from_json(saved else fail MissingBudgets {})
+    all_passed = true  // This closure runs again if something else changes the file meanwhile.
+    for name, size in sizes {
+      if not budgets.evaluate(name, build, size).passed() { all_passed = false }
+    }
+
+    budgets.to_json().into_bytes()
+  })
+
   all_passed
 }
 
 fn check_web(folder: Path, size: Size) -> Bool {
-  check_build(folder, "b{size}", Map.of_pairs([("web", size)]))
+  check_build("{folder}/budgets.json", "b{size}", Map.of_pairs([("web", size)]))
 }
 
 // Runs three jobs at once, one in each folder. The first saves space, and the last is too large.
 fn expect_nothing_lost(folders: [Path; 3]) {
-  io.save("budgets.json", Budgets.new().to_json())
+  io.save_new("budgets.json", Budgets.new().to_json())
   expect check_web(".", 1000)
   jobs = [(folders[0], 500), (folders[1], 1000), (folders[2], 2000)]
   passed = simulate(only: [], () => tasks.map(jobs, ((folder, size)) => check_web(folder, size)))
@@ -54,4 +59,9 @@ test "jobs in their own folders, which link to one file, lose no entry and no sa
   }
 
   expect_nothing_lost(folders)
+}
+
+test "a missing file is an error, and not a fresh start" {
+  expect check_web(".", 1000) fails MissingBudgets {}
+  expect not io.exists("budgets.json")
 }
