@@ -3,6 +3,7 @@
 import file_details
 import io
 import ratchet { Budgets }
+import sim
 import system { FakeDisk }
 import tasks
 
@@ -29,6 +30,12 @@ fn check_web(folder: Path, size: Size) -> Bool {
   check_build("{folder}/budgets.json", "b{size}", Map.of_pairs([("web", size)]))
 }
 
+fn built_sizes(budgets: Budgets) -> List<Size> {
+  budgets.history("web").filter_map(entry => {
+    if entry is :evaluated(evaluation) { evaluation.size } else { none }
+  })
+}
+
 // Runs three jobs at once, one in each folder. The first saves space, and the last is too large.
 fn expect_nothing_lost(folders: [Path; 3]) {
   io.save_new("budgets.json", Budgets.new().to_json())
@@ -37,10 +44,7 @@ fn expect_nothing_lost(folders: [Path; 3]) {
   passed = simulate(only: [], () => tasks.map(jobs, ((folder, size)) => check_web(folder, size)))
 
   budgets = Budgets.from_json(io.read("budgets.json"))
-  sizes = budgets.history("web").filter_map(entry => {
-    if entry is :evaluated(evaluation) { evaluation.size } else { none }
-  })
-
+  sizes = built_sizes(budgets)
   expect sizes.sorted() == [500, 1000, 1000, 2000]
   expect budgets.budget("web") == 510
 
@@ -64,4 +68,20 @@ test "jobs in their own folders, which link to one file, lose no entry and no sa
 test "a missing file is an error, and not a fresh start" {
   expect check_web(".", 1000) fails MissingBudgets {}
   expect not io.exists("budgets.json")
+}
+
+test "a job that gives an answer has saved its build, even on a disk that fails" {
+  io.save_new("budgets.json", Budgets.new().to_json())
+  expect check_web(".", 1000)
+  answered = simulate(() => tasks.map([500, 2000], size => {
+    _ = check_web(".", size) catch _ { return none }
+    some(size)
+  }))
+
+  Disk.restart(Sim.below(9))
+  budgets = Budgets.from_json(io.read("budgets.json"))
+  sizes = built_sizes(budgets)
+  expect sizes.first() == 1000
+  for size in answered.filter_map(size => size) { expect sizes.count(built => built == size) == 1 }
+  expect budgets.budget("web") == if sizes.has(500) { 510 } else { 1020 }
 }
