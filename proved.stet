@@ -88,6 +88,13 @@ pub fn policy_is_heard(
   evaluation.advice == advice
 }
 
+// A caller who passes no policy gets a headroom of 2%, rounded up, and no flag.
+pub fn default_advice(edit budgets: Budgets, name: Str, build: Str, size: Size) -> Advice {
+  claim result is :headroom(bytes) and 0 <= bytes * 50 - size < 50
+
+  budgets.evaluate(name, build, size).advice
+}
+
 // Saving and loading loses nothing, however many components and entries there are.
 pub fn reloaded(budgets: Budgets) -> Budgets fails LoadError {
   claim if succeeds { result.names() == budgets.names() }
