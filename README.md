@@ -84,7 +84,7 @@ These hold for every size and every length of history, and whatever a policy ans
 - A build that exceeds its budget never tightens it, and passes exactly when an open exception's limit covers it.
 - A build passes exactly when it fits the budget that it leaves, and its verdict is the one in the table above.
 - Each evaluation, exception and withdrawal adds one entry to the history, and no method changes or removes one. A call that fails changes nothing, and no call touches another component.
-- A policy is shown the right name, size and budget, and the component's whole history, and its answer is the one that's used. If none is passed, the headroom is 2%. `recent_sizes`, `percent_headroom` and `default_policy` give exactly what's described.
+- A policy is asked once for each evaluation. It's shown the right name, size and budget, and the component's whole history, and its answer is the one that's used. If none is passed, the headroom is 2%. `recent_sizes`, `percent_headroom` and `default_policy` give exactly what's described.
 - Loading what was saved never gives anything but the same components, in the same order, with the same histories, budgets and open exceptions.
 - Any file that loads gives just the histories that are written in it, and in each of them an exception accounts for every rise.
 - Once a component has a budget, no run of builds lets it grow past that budget, or past the limit of an exception that was open when the run began, even if the run saves and loads between builds.
@@ -99,6 +99,6 @@ The claims are in ratchet.stet, and those about several calls are in proved.stet
 
 **Checked by the compiler:** a policy can't edit the history, or write or remove a file. test/misuse.sh checks that such programs are still refused.
 
-**Only tested:** that a policy is asked just once, that the saved format stays the same, which reason a refusal or a load error gives, and that the example above keeps jobs apart. Generated runs are also compared with a plain model, and test/large.stet saves and loads 200,000 entries.
+**Only tested:** that the saved format stays the same, which reason a refusal or a load error gives, and that the example above keeps jobs apart. Generated runs are also compared with a plain model, and test/large.stet saves and loads 200,000 entries.
 
 **Checked at run time:** a size or a limit outside 0 to 2^56, or a percent outside 0 to 100, is a caller's mistake, which panics. So convert outside numbers with `Size.of`.

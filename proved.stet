@@ -88,6 +88,13 @@ pub fn policy_is_heard(
   evaluation.advice == advice
 }
 
+// A policy is asked exactly once, whatever the verdict is, and even if it fails.
+pub fn ask_once(edit budgets: Budgets, build: Build) {
+  claim Build.advise.calls.size == 1
+
+  _ = budgets.evaluate(build.name, build.label, build.size, _ => build.advise())
+}
+
 // A caller who passes no policy gets a headroom of 2%, rounded up, and no flag.
 pub fn default_advice(edit budgets: Budgets, name: Str, build: Str, size: Size) -> Advice {
   claim result is :headroom(bytes) and 0 <= bytes * 50 - size < 50
