@@ -92,7 +92,7 @@ These hold for every size and every length of history, and whatever a policy ans
 The claims are in ratchet.stet, and those about several calls are in proved.stet.
 
 **Where the proofs stop.**
-- A saved file is proved to load as long as it has no escape for half a surrogate pair, such as a lone `\ud83d`. That `to_json` never writes one is only tested, since Stet's `json.pretty` doesn't claim it. Such a file would be refused, and not misread.
+- A saved file is proved to load as long as it has no escape for half a surrogate pair, such as a lone `\ud83d`. That `to_json` never writes one is only tested, on every Unicode character, since Stet's `json.pretty` doesn't claim it. Such a file would be refused, and not misread.
 - They go from the text that `to_json` returns to the text that `from_json` is given. Keeping that text safe and current is up to you.
 - `evaluate` is proved for policies that give any answer or fail. A policy that panics or never returns is outside the proofs.
 - They assume the claims of Stet's standard library, which includes its JSON.

@@ -60,6 +60,19 @@ fn expect_reads_back(text: Str) {
 
 test "any text reads back, in every field" (text: Text) { expect_reads_back(text) }
 
+test "every character reads back" {
+  var text = ""
+  for code in 0..=0x10ffff {
+    if Char.of(u32(code)) is some(char) { text.push_char(char) }
+  }
+
+  var budgets = Budgets.new()
+  _ = budgets.evaluate(text, "b1", 100)
+  saved = budgets.to_json()
+  expect not json.has_lone_surrogate(saved)
+  expect Budgets.from_json(saved) == budgets
+}
+
 test "text that looks like an escape or like JSON reads back" {
   parts = [`\ud83d`, `\ude00`, `\`, `"`, `{"a":[1, 2]}`, "\u{1f600}", "\u{feff}", "\u{0}", "\n"]
   for first in parts {
