@@ -47,6 +47,8 @@ The default policy leaves a headroom of 2%, rounded up, and flags nothing, so a 
       review.percent_headroom(1)
     }
 
+`recent_sizes(n)` gives the sizes of the last n builds that passed, and `percent_headroom(p)` advises p% of the size, rounded up. So this policy doubts a drop for two builds, and trusts it on the third, even if all three are reruns of one broken build. Nor can a policy guard a component's first build: if that measures 0, so does its budget.
+
 A policy is a `readonly fn`. It may log or read a file, but one that edits the history or writes a file doesn't compile. If it fails, `evaluate` passes the failure on.
 
 ## Keeping budgets between builds
@@ -74,7 +76,9 @@ The package does no I/O. Create the file once, with `io.save_new(file, Budgets.n
 
 Jobs on one machine take turns, even if they reach the file by a symbolic link. Jobs on several machines need a lock or a transaction of your own.
 
-To try a branch that may never be merged, evaluate it and don't save. Loading replays each history, and refuses an entry that the rules wouldn't have made. It can't tell if a history was cut short or consistently rewritten, or whether a person is who they say, so control who may write the file.
+Builds count in the order that they're evaluated, so an older commit that's evaluated late can tighten a budget that a newer one needs. To try such a commit, or a branch that may never be merged, evaluate it and don't save.
+
+Loading replays each history, and refuses an entry that the rules wouldn't have made. It can't tell if a history was cut short or consistently rewritten, or whether a person is who they say, so control who may write the file.
 
 ## What's proved
 These hold for every size and every length of history, and whatever a policy answers.
@@ -87,7 +91,7 @@ These hold for every size and every length of history, and whatever a policy ans
 - A policy is asked once for each evaluation. It's shown the right name, size and budget, and the component's whole history, and its answer is the one that's used. If none is passed, the headroom is 2%. `recent_sizes`, `percent_headroom` and `default_policy` give exactly what's described.
 - Loading what was saved never gives anything but the same components, in the same order, with the same histories, budgets and open exceptions.
 - Any file that loads gives just the histories that are written in it, and in each of them an exception accounts for every rise.
-- Once a component has a budget, no run of builds lets it grow past that budget, or past the limit of an exception that was open when the run began, even if the run saves and loads between builds.
+- Once a component has a budget, no run of builds lets it grow past that budget, even if the run saves and loads between builds. If an exception was open when the run began, the ceiling is its limit instead.
 
 The claims are in ratchet.stet, and those about several calls are in proved.stet.
 

@@ -57,7 +57,7 @@ spec fn ceiling(budgets: Budgets, name: Str) -> Int {
   max(budgets.budget(name) else 0, budgets.open_exception(name)?.limit else 0)
 }
 
-// Running a build again never changes whether it passes, even under another policy.
+// Running a build twice in a row never changes whether it passes, even under another policy.
 pub fn rerun_agrees(edit budgets: Budgets, name: Str, size: Size, advice: [Advice; 2]) -> Bool {
   claim result
 
