@@ -47,7 +47,7 @@ The default policy leaves a headroom of 2%, rounded up, and flags nothing, so a 
       review.percent_headroom(1)
     }
 
-`recent_sizes(n)` gives the sizes of the last n builds that passed, and `percent_headroom(p)` advises p% of the size, rounded up. So this policy doubts a drop for two builds, and trusts it on the third, even if all three are reruns of one broken build. Nor can a policy guard a component's first build: if that measures 0, so does its budget.
+`recent_sizes(n)` gives the sizes of the last n builds that passed, and `percent_headroom(p)` advises p% of the size, rounded up. So this policy doubts a drop for two builds, and trusts it on the third, even if all three are reruns of one broken build. Nor does a flag guard a component's first build, which sets the budget anyway.
 
 A policy is a `readonly fn`. It may log or read a file, but one that edits the history or writes a file doesn't compile. If it fails, `evaluate` passes the failure on.
 
