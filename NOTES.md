@@ -1,12 +1,7 @@
 # Notes
 
 ## Open questions
-SPEC.md leaves these open. Each says what the package does today.
-- **How long does an exception last?** Until it raises the budget once, is withdrawn, or is replaced by a later one. One that lasted forever would let later savings be spent again. It does stay open while the budget tightens, so that someone else's small saving doesn't cancel it, and its limit then allows more growth than it did when it was recorded: one that allowed 1,010 to become 1,100 still allows 1,100 after savings have brought the budget down to 404. The alternative is to close it when the budget tightens.
-- **Where does a first budget come from?** From the component's first build, which always passes. So a renamed component starts afresh. Its verdict is `:started`, which tooling can refuse.
-- **What does a flag do?** The build passes and the budget stays, since a broken build's small size would otherwise fail every good build after it. But a flagged first build still sets the budget, and a flagged build still uses up an exception. The alternative is for a flagged build to do neither.
-- **Does one component's excess hold back the others?** No, each is judged alone. Tooling that wants all or nothing saves the budgets only if every component passed.
-- **Does a rerun, or an older commit that finishes late, count as a new build?** Yes, since labels aren't compared. A late one can tighten a budget that an exception has just raised, and the newer commit then needs another exception. Reruns also count in `recent_sizes`, so a broken build that's retried can come to be trusted. The alternative is for callers to number their builds, and for only a newer one to tighten.
+None.
 
 ## Rules that must always hold
 1. A budget never rises unless an exception that a person recorded for that component, with a reason, allows the new value. It never rises above that exception's limit.
@@ -14,13 +9,24 @@ SPEC.md leaves these open. Each says what the package does today.
 3. A build that exceeds its budget never tightens it.
 4. Savings are kept: a build that fits, and isn't flagged, leaves the budget no higher than its size plus the headroom.
 5. A build passes exactly when its size is within the budget that it leaves, so the same size passes next time.
-6. History only grows. Each evaluation adds an entry, and nothing, the policy included, changes or removes one.
+6. History only grows, and no budget is lost. Each evaluation adds exactly one entry, and nothing that the package offers, nor a policy, changes or removes one.
 7. What happens to one component never touches another.
 8. A first or a raised budget is no more than the build's size plus the headroom, however high the exception's limit is.
 9. A policy is shown its component's whole history, and can only read.
 10. Saving and loading gives back every component, with its whole history, its budget and its open exception. So these rules hold from one build to the next.
+11. An exception never raises a budget by more bytes than it allowed when it was recorded, however many savings, saves and loads come between. For one that's open in an old file, count from when that file is loaded. An old file is one that was saved before tightenings lowered limits.
+12. Every old file loads with the histories, budgets and open exceptions that it had, even where a build spent savings. Those budgets go on saving and loading after more builds.
 
 ## Other rules
+- An exception lasts until it's used once, withdrawn or replaced. One that replaces another starts at its own limit.
+- When a build tightens a budget, an open exception's limit falls by the same number of bytes. It stays open, with the same person and reason. Nothing else lowers a limit.
+- The lowered limit is the one that counts. It decides whether a build passes, caps the raised budget and is what `open_exception` reports. The entry that recorded the exception keeps the limit that the person gave.
+- An exception that's open in an old file loads with its recorded limit, and only later tightenings lower it.
+- Loading refuses a rise past a lowered limit. It needn't detect a history that was consistently rewritten to look like an old one.
+- A first budget comes from the component's first build, even a flagged one. So a renamed component starts afresh, with the verdict `:started`.
+- A flagged build that fits passes, and leaves the budget alone. One that needs an exception uses it up.
+- An evaluation judges one component alone, so one component's excess doesn't hold back the others.
+- Builds count in the order that they're evaluated, reruns included.
 - A flagged build that has to set a budget, as a first build or by an exception, gets no headroom. Its verdict is still `:started` or `:raised`, and the flag is in its `advice`.
 - A budget can tighten without the size dropping, if the policy now asks for less headroom or has stopped flagging it.
 - Recording an exception doesn't move the budget, and one for a component that has never been built is refused.
