@@ -50,6 +50,9 @@ pub type Component {
   pub readonly history: List<Entry> = [],
   pub readonly budget: Budget? = none,
   pub readonly exception: Exception? = none,
+
+  // How many of the history's first entries were made before tightenings lowered limits.
+  pub readonly old_entries: Size,
 }
   claim @budget == budget_after(@history)
   claim @exception == exception_after(@history)
@@ -60,7 +63,8 @@ pub type Component {
   // Even in a history that was loaded from a file, an exception accounts for every rise.
   claim every at in 0..@history.size { not is_unexcused_rise(@history[..at], @history[at]) }
 
-pub fn Component.new() -> Component { Component {} }
+// Only a component whose saved history is about to be replayed has old entries.
+pub fn Component.new(old_entries: Size = 0) -> Component { Component { old_entries } }
 
 pub fn Component.evaluate(edit self, build: Str, size: Size, take advice: Advice) -> Evaluation {
   decision = rules.decide(@budget, @exception?.limit, size, advice)

@@ -1,11 +1,24 @@
-// The saved form of the budgets. It has only the histories, and reading it replays them, so a file
-// can't bring in a budget that the rules wouldn't have given.
+// The saved form of the budgets. It has no budgets but those in the histories, and reading it
+// replays them, so a file can't bring in a budget that the rules wouldn't have given.
 
 import json { Json }
 import ./component { Component, Entry, is_lawful }
 
-data Saved { histories: Map<Text, List<Entry>> }
+data Saved {
+  // Each component's count of old entries, unless it's 0. An old file, which was saved before
+  // tightenings lowered limits, doesn't have this field, and all of its entries are old.
+  old_entries: Map<Text, Size>?,
+  histories: Map<Text, List<Entry>>,
+}
+
 Saved is Json { is_saved = true }
+
+fn Saved.old_entries_of(self, name: Str) -> Size {
+  counts = @old_entries else return @entries_of(name)
+  counts.get(name) else 0
+}
+
+fn Saved.entries_of(self, name: Str) -> Size { @histories.get(name)?.size else 0 }
 
 // Why saved budgets weren't loaded.
 pub type LoadError =
@@ -28,9 +41,13 @@ pub fn encode(components: Map<Text, Component>) -> Text {
   // that, so it's left to saved.tests.
   claim if not json.has_lone_surrogate(json.unmarked(result)) { holds(result, components) }
 
-  var histories = Map<Text, List<Entry>>()
-  for name, component in components { histories[name] = component.history }
-  saved = Saved { histories }
+  var old_entries = Map<Text, Size>(), histories = Map<Text, List<Entry>>()
+  for name, component in components {
+    if component.old_entries > 0 { old_entries[name] = component.old_entries }
+    histories[name] = component.history
+  }
+
+  saved = Saved { old_entries, histories }
   prove has_histories_of(saved, components)
   text = json.pretty(json.encode(saved))
   prove if not json.has_lone_surrogate(text) { json.means_strictly(text, saved) }
@@ -51,6 +68,7 @@ pub fn decode(source: [u8]) -> Map<Text, Component> fails LoadError {
 
   // A field that was skipped here would be missing from the history after the next save.
   saved = json.decode_strict<Saved>(source) catch e { fail :malformed("{e}") }
+  check_old_entries(saved)
   var components = Map<Text, Component>()
   for name, history in saved.histories {
     invariant components.size + _rest.size() == saved.histories.size
@@ -59,19 +77,27 @@ pub fn decode(source: [u8]) -> Map<Text, Component> fails LoadError {
       saved.histories.get(loaded) == component.history
     }
 
-    components[name] = rebuild(name, history)
+    components[name] = rebuild(name, history, saved.old_entries_of(name))
   }
 
   prove has_histories_of(saved, components)
   components
 }
 
-fn rebuild(name: Str, history: [Entry]) -> Component fails LoadError {
+// With too high a count, builds that are still to come would be taken for old ones.
+fn check_old_entries(saved: Saved) fails LoadError {
+  counts = saved.old_entries else return
+  for name, count in counts {
+    if count > saved.entries_of(name) { fail :malformed("{name} has too many old entries") }
+  }
+}
+
+fn rebuild(name: Str, history: [Entry], old_entries: Size) -> Component fails LoadError {
   claim succeeds == (not history.is_empty() and is_lawful(history))
   claim if succeeds { result.history == history }
 
   if history.is_empty() { fail :empty_history(name) }
-  var component = Component.new()
+  var component = Component.new(old_entries)
   for index, entry in history {
     if not component.replay(entry) { fail :breaks_rules(name, index) }
   }

@@ -1,8 +1,8 @@
 import ./ratchet { Budgets, Exception, Withdrawal }
 
-// Files like this are in users' hands, so it has to go on loading.
+// Files like this are in users' hands, so it has to go on loading, with or without `old_entries`.
 const sample = [
-  `{"histories":{"web":[`,
+  `{"old_entries":{},"histories":{"web":[`,
   `{"evaluated":{"build":"b1","size":100,"advice":{"headroom":2},`,
   `"verdict":"started","new_budget":102}},`,
   `{"evaluated":{"build":"b2","size":1,"advice":{"suspicious":"tiny"},`,
@@ -16,6 +16,8 @@ const sample = [
   `]}}`,
 ].join("")
 
+const old_sample = sample.replace(`"old_entries":{},`, "")
+
 test "the saved form has every kind of entry, and gives back the budget and the open exception" {
   var budgets = Budgets.new()
   _ = budgets.evaluate("web", "b1", 100)
@@ -27,7 +29,7 @@ test "the saved form has every kind of entry, and gives back the budget and the 
   budgets.record_exception("web", Exception { person: "Cy", reason: "one font", limit: 250 })
   expect budgets.to_json() == json.pretty(sample)
 
-  loaded = Budgets.from_json(sample)
+  loaded = Budgets.from_json(each(sample, old_sample))
   expect loaded.history("web") == budgets.history("web")
   expect loaded.budget("web") == 153 and loaded.open_exception("web")?.limit == 250
 }
@@ -90,7 +92,21 @@ test "an edit that breaks the rules is refused, at the entry that it spoils" {
     (`{"exception_recorded":{"person":"Bo","reason":"fonts","limit":300}},`, "", 4),
   )
 
-  expect Budgets.from_json(sample.replace(before, after)) fails LoadError.breaks_rules("web", index)
+  source = each(sample, old_sample).replace(before, after)
+  expect Budgets.from_json(source) fails LoadError.breaks_rules("web", index)
+}
+
+test "an old file's entries are still counted as old after more builds, and no others are" {
+  var budgets = Budgets.from_json(old_sample)
+  for name in ["web", "cli"] { _ = budgets.evaluate(name, "b4", 100) }
+  saved = budgets.to_json()
+  expect json.decode<Saved>(saved).old_entries == Map.of_pairs([("web", 7)])
+  expect Budgets.from_json(saved) == budgets
+}
+
+test "a file can't have more old entries than entries" {
+  source = sample.replace(`{},`, each(`{"web":8},`, `{"cli":1},`, `{"web":-1},`))
+  expect Budgets.from_json(source) fails :malformed(_)
 }
 
 test "a damaged file is never taken for an empty one" {
