@@ -16,7 +16,8 @@ pub data Evaluation {
 
 pub fn Evaluation.passed(self) -> Bool { @verdict != :exceeded }
 
-// A person's permission for one component's budget to rise once, to at most `limit`.
+// A person's permission for one component's budget to rise once, to at most `limit`. While it's
+// open, its limit falls as far as the budget does. The history keeps the limit that they gave.
 pub data Exception { person: Text, reason: Text, limit: Size }
 
 pub data Withdrawal { person: Text, reason: Text }
@@ -55,13 +56,15 @@ pub type Component {
   pub readonly old_entries: Size,
 }
   claim @budget == budget_after(@history)
-  claim @exception == exception_after(@history)
+  claim @exception == exception_after(@history, @old_entries)
   claim if @exception is some(open) { not open.person.is_blank() and not open.reason.is_blank() }
   claim if @exception is some(open) { @budget is some(budget) and budget < open.limit }
-  claim is_lawful(@history)
+  claim is_lawful(@history, @old_entries)
 
   // Even in a history that was loaded from a file, an exception accounts for every rise.
-  claim every at in 0..@history.size { not is_unexcused_rise(@history[..at], @history[at]) }
+  claim every at in 0..@history.size {
+    not is_unexcused_rise(@history[..at], @old_entries, @history[at])
+  }
 
 // Only a component whose saved history is about to be replayed has old entries.
 pub fn Component.new(old_entries: Size = 0) -> Component { Component { old_entries } }
@@ -77,6 +80,12 @@ pub fn Component.evaluate(edit self, build: Str, size: Size, take advice: Advice
     new_budget: decision.budget,
   }
 
+  // The person approved some bytes of growth, and not the spending of later savings.
+  is_old = @history.size < @old_entries
+  if decision.verdict == :tightened and not is_old and @budget is some(budget) {
+    if edit @exception is some(open) { open.limit -= budget - decision.budget }
+  }
+
   @history.push(:evaluated(evaluation))
   @budget = decision.budget
 
@@ -89,7 +98,7 @@ pub fn Component.record_exception(edit self, take exception: Exception) fails Re
   budget = @budget else fail :unknown_component
   check_not_blank(exception.person, exception.reason)
 
-  // Such a limit allows nothing today, but would allow growth once the budget had tightened.
+  // Such a limit would allow no growth.
   if exception.limit <= budget { fail :limit_not_above_budget }
   @history.push(:exception_recorded(exception))
   @exception = exception
@@ -104,7 +113,7 @@ pub fn Component.withdraw_exception(edit self, take withdrawal: Withdrawal) fail
 
 // Does again what a saved entry says was done, and returns whether that gives the same entry.
 pub fn Component.replay(edit self, entry: Entry) -> Bool {
-  claim result == may_follow(old @history, entry)
+  claim result == may_follow(old @history, @old_entries, entry)
   claim if result { @history == old @history + [entry] }
 
   match entry {
@@ -122,13 +131,13 @@ fn check_not_blank(person: Str, reason: Str) fails Refusal {
 }
 
 // Whether the rules would have made each entry of a history, given the entries before it.
-pub spec fn is_lawful(history: [Entry]) -> Bool {
-  every at in 0..history.size { may_follow(history[..at], history[at]) }
+pub spec fn is_lawful(history: [Entry], old_entries: Int) -> Bool {
+  every at in 0..history.size { may_follow(history[..at], old_entries, history[at]) }
 }
 
-spec fn may_follow(earlier: [Entry], entry: Entry) -> Bool {
+spec fn may_follow(earlier: [Entry], old_entries: Int, entry: Entry) -> Bool {
   budget = budget_after(earlier)
-  open = exception_after(earlier)
+  open = exception_after(earlier, old_entries)
   match entry {
     :evaluated(build) => {
       decision = rules.decide(budget, open?.limit, build.size, build.advice)
@@ -146,10 +155,10 @@ spec fn may_follow(earlier: [Entry], entry: Entry) -> Bool {
 }
 
 // This doesn't call `decide`, so it can't share a mistake with it, as `may_follow` would.
-spec fn is_unexcused_rise(earlier: [Entry], entry: Entry) -> Bool {
+spec fn is_unexcused_rise(earlier: [Entry], old_entries: Int, entry: Entry) -> Bool {
   :evaluated(build) = entry else return false
   was = budget_after(earlier) else return false
-  build.new_budget > max(was, exception_after(earlier)?.limit else 0)
+  build.new_budget > max(was, exception_after(earlier, old_entries)?.limit else 0)
 }
 
 // The budget that the latest build in a history left.
@@ -160,13 +169,39 @@ spec fn budget_after(history: [Entry]) -> Budget? {
   }
 }
 
-// The latest exception in a history, unless it has since been used or withdrawn.
-spec fn exception_after(history: [Entry]) -> Exception? {
-  claim if result is some(open) { history.has(:exception_recorded(open)) }
+// The latest exception in a history, unless it has since been used or withdrawn. Its limit is less
+// by what each later build has saved, unless that build's entry is old.
+spec fn exception_after(history: [Entry], old_entries: Int) -> Exception? {
+  claim if result is some(open) { was_recorded(history, open) }
+
+  // Nothing lowers a limit in an old file.
+  claim if history.size <= old_entries and result is some(open) {
+    history.has(:exception_recorded(open))
+  }
 
   match try history.last() {
     :evaluated(Evaluation { verdict: :raised, .. }) | :exception_withdrawn(_) => none
-    :evaluated(_) => exception_after(history[..history.size - 1])
+    :evaluated(build) => {
+      open = try exception_after(history[..history.size - 1], old_entries)
+      if history.size <= old_entries { return open }
+      Exception { ..open, limit: try Size.of(open.limit - savings(build)) }
+    }
     :exception_recorded(exception) => exception
+  }
+}
+
+// How many bytes a build took off its budget.
+pub spec fn savings(build: Evaluation) -> Int {
+  was = build.old_budget else return 0
+  max(was - build.new_budget, 0)
+}
+
+// Whether this person recorded an exception, for this reason, with at least this limit.
+pub spec fn was_recorded(history: [Entry], open: Exception) -> Bool {
+  any entry in history {
+    entry is :exception_recorded(given)
+      and given.person == open.person
+      and given.reason == open.reason
+      and given.limit >= open.limit
   }
 }

@@ -65,7 +65,8 @@ pub fn Budgets.names(self) -> List<Text> {
 // Returns none if the component has never been built.
 pub fn Budgets.budget(self, name: Str) -> Budget? { (try @components.get(name)).budget }
 
-// The exception that a component's next build could use, if there is one.
+// The exception that a component's next build could use, if there is one. Its limit has fallen by
+// as much as the budget has tightened since it was recorded.
 pub fn Budgets.open_exception(self, name: Str) -> Exception? {
   (try @components.get(name)).exception
 }
@@ -120,9 +121,16 @@ pub fn Budgets.evaluate<E>(
     result.passed() == (open is some(exception) and size <= exception.limit)
   }
 
+  // Otherwise it stays open, and its limit falls by just what the budget does.
   claim if succeeds {
-    @open_exception(name)
-      == if before is some(budget) and result.new_budget <= budget { open } else { none }
+    if before is some(budget) and result.new_budget <= budget and open is some(was) {
+      @open_exception(name) is some(now)
+        and now.person == was.person
+        and now.reason == was.reason
+        and was.limit - now.limit == budget - result.new_budget
+    } else {
+      @open_exception(name) is none
+    }
   }
 
   // A first or a raised budget is just what the build needs, however high the limit is.
@@ -156,7 +164,7 @@ pub fn default_policy(review: Review) -> Advice {
 }
 
 // Lets the next build that exceeds this component's budget raise it, to at most the exception's
-// limit. It takes the place of any exception that's still open.
+// limit, less any savings that come first. It takes the place of any exception that's still open.
 pub fn Budgets.record_exception(edit self, name: Str, exception: Exception) fails Refusal {
   claim succeeds
     == ((old self).budget(name) is some(budget)
@@ -205,7 +213,7 @@ spec fn rises_only_by_exception(name: Str, before: Budgets, after: Budgets) -> B
   if now <= was { return true }
   exception = before.open_exception(name) else return false
   now <= exception.limit
-    and before.history(name).has(:exception_recorded(exception))
+    and component.was_recorded(before.history(name), exception)
     and not exception.person.is_blank()
     and not exception.reason.is_blank()
 }

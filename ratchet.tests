@@ -144,7 +144,9 @@ test "an exception is for one component" {
 test "an exception waits through builds that don't use it" {
   var budgets = web_and_cli()
   budgets.record_exception("web", up_to(2000))
-  verdicts = [1000, 900, 2001, 2000].map(size => budgets.evaluate("web", "b", size).verdict)
+
+  // The tightening saves 102 bytes, so the limit is then 1898.
+  verdicts = [1000, 900, 1899, 1898].map(size => budgets.evaluate("web", "b", size).verdict)
   expect verdicts == [:held, :tightened, :exceeded, :raised]
 }
 
@@ -191,4 +193,72 @@ test "a withdrawal needs an open exception, a person and a reason" {
   expect budgets.withdraw_exception("web", Withdrawal { ..dropped, person: "" }) fails :blank_person
   expect budgets.withdraw_exception("web", Withdrawal { ..dropped, reason: "" }) fails :blank_reason
   expect budgets.open_exception("web") == up_to(2000)
+}
+
+// The budget is 1020, and Ann allows it 80 bytes more.
+fn web_with_exception() -> Budgets {
+  var budgets = Budgets.new()
+  _ = budgets.evaluate("web", "b1", 1000)
+  budgets.record_exception("web", up_to(1100))
+  budgets
+}
+
+// Returns a build's verdict, and the budget and the open exception that it leaves.
+fn Budgets.build_web(edit self, size: Size) -> (Verdict, Budget, Exception?) {
+  evaluation = @evaluate("web", "b", size)
+  (evaluation.verdict, evaluation.new_budget, @open_exception("web"))
+}
+
+test "savings lower an open exception's limit, but not its entry's" {
+  var budgets = web_with_exception()
+  expect budgets.build_web(400) == (:tightened, 408, up_to(488))
+  expect budgets.history("web")[1] == :exception_recorded(up_to(1100))
+  for size in [1090, 489] {
+    expect budgets.build_web(size) == (:exceeded, 408, up_to(488))
+  }
+
+  expect budgets.build_web(488) == (:raised, 488, none)
+  expect budgets.history("web").size == 6
+}
+
+test "each saving lowers the limit again, and it survives saving and loading" {
+  var budgets = web_with_exception()
+  expect budgets.build_web(990) == (:tightened, 1010, up_to(1090))
+  budgets = Budgets.from_json(budgets.to_json())
+  expect budgets.build_web(900) == (:tightened, 918, up_to(998))
+  budgets = Budgets.from_json(budgets.to_json())
+  expect budgets.open_exception("web") == up_to(998)
+  expect budgets.build_web(950) == (:raised, 969, none)
+}
+
+test "a build that's held, flagged or too large doesn't lower a limit" {
+  var budgets = web_with_exception()
+  expect budgets.build_web(1010) == (:held, 1020, up_to(1100))
+  expect budgets.evaluate("web", "b", 10, _ => :suspicious("tiny")).verdict == :flagged
+  expect budgets.build_web(1101) == (:exceeded, 1020, up_to(1100))
+  expect budgets.build_web(1100) == (:raised, 1100, none)
+}
+
+test "an exception that replaces a lowered one starts at its own limit" {
+  var budgets = web_with_exception()
+  _ = budgets.build_web(400)
+  bos = Exception { person: "Bo", reason: "fonts", limit: 1100 }
+  expect budgets.record_exception("web", Exception {
+    ..bos,
+    limit: 408,
+  }) fails :limit_not_above_budget
+
+  expect budgets.open_exception("web") == up_to(488)
+  budgets.record_exception("web", bos)
+  expect budgets.open_exception("web") == bos
+  expect budgets.build_web(1090) == (:raised, 1100, none)
+}
+
+test "an exception keeps its one byte when the largest budget falls to nothing" {
+  var budgets = Budgets.new()
+  _ = budgets.evaluate("web", "b1", Size.largest() - 1, _ => :headroom(0))
+  budgets.record_exception("web", up_to(Size.largest()))
+  expect budgets.build_web(0) == (:tightened, 0, up_to(1))
+  expect budgets.build_web(2) == (:exceeded, 0, up_to(1))
+  expect budgets.build_web(1) == (:raised, 1, none)
 }

@@ -93,8 +93,10 @@ fn check_old_entries(saved: Saved) fails LoadError {
 }
 
 fn rebuild(name: Str, history: [Entry], old_entries: Size) -> Component fails LoadError {
-  claim succeeds == (not history.is_empty() and is_lawful(history))
-  claim if succeeds { result.history == history }
+  claim succeeds == (not history.is_empty() and is_lawful(history, old_entries))
+  claim if succeeds {
+    result.history == history and result.old_entries == old_entries
+  }
 
   if history.is_empty() { fail :empty_history(name) }
   var component = Component.new(old_entries)

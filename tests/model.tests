@@ -21,7 +21,10 @@ fn Model.build(edit self, size: Int, headroom: Int?) -> Bool {
   roomy = size + (headroom else 0)
   match (@budget, @limit) {
     (none, _) => @budget = roomy
-    (some(budget), _) if size <= budget => if headroom is not none { @budget = min(budget, roomy) }
+    (some(budget), _) if size <= budget => if headroom is not none and roomy < budget {
+      @budget = roomy
+      @limit = @limit.map(limit => limit - (budget - roomy))
+    }
     (_, some(limit)) if size <= limit => {
       @budget = min(limit, roomy)
       @limit = none

@@ -45,3 +45,30 @@ test "an exception that's open in an old file has its recorded limit, however of
   expect budgets.evaluate("web", "b3", 1090).new_budget == 1100
   expect reloaded(budgets).budget("web") == 1100
 }
+
+test "only later savings lower the limit of an exception that's open in an old file" {
+  var budgets = Budgets.from_json(old_file([start, cleanup]))
+  expect budgets.evaluate("web", "b3", 300).new_budget == 306
+  expect budgets.open_exception("web") == anns(998)
+  budgets = reloaded(budgets)
+  expect budgets.evaluate("web", "b4", 999).verdict == :exceeded
+  last = budgets.evaluate("web", "b5", 998)
+  expect last.verdict == :raised and last.new_budget == 998
+}
+
+fn with_entries(budgets: Budgets, entries: [Str]) -> Text {
+  saved = budgets.to_json()
+  (before, after) = saved.cut_last(']')
+  "{before},{entries.join(",")}]{after else panic("it has no history")}"
+}
+
+test "a rise past a lowered limit is refused, though an old file could have had it" {
+  var budgets = Budgets.new()
+  _ = budgets.evaluate("web", "b1", 1000)
+  budgets.record_exception("web", anns(1100))
+  if each(false, true) { budgets = Budgets.from_json(old_file([start])) }
+
+  expect Budgets.from_json(with_entries(budgets, [cleanup, regrowth])) fails :breaks_rules("web", 3)
+  _ = budgets.evaluate("web", "b2", 400)
+  expect Budgets.from_json(with_entries(budgets, [regrowth])) fails :breaks_rules("web", 3)
+}
