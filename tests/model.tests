@@ -1,5 +1,6 @@
 // Compares the package, as a user sees it, with a plain model that's written from NOTES.md.
 
+import json
 import ratchet { Advice, Budgets, Exception, Withdrawal }
 
 // Few names and small numbers, so that steps often meet and often tie.
@@ -13,7 +14,12 @@ type Step =
   | withdraw(Name)
   | save_and_load
 
-data Model { budget: Int? = none, limit: Int? = none, entries: Int = 0 }
+data Model {
+  budget: Int? = none,
+  limit: Int? = none,
+  entries: Int = 0,
+  lowers_limits: Bool = true,  // The package that saved old files didn't.
+}
 
 // Returns whether the build passes. A build that's in doubt has no headroom.
 fn Model.build(edit self, size: Int, headroom: Int?) -> Bool {
@@ -23,7 +29,7 @@ fn Model.build(edit self, size: Int, headroom: Int?) -> Bool {
     (none, _) => @budget = roomy
     (some(budget), _) if size <= budget => if headroom is not none and roomy < budget {
       @budget = roomy
-      @limit = @limit.map(limit => limit - (budget - roomy))
+      if @lowers_limits { @limit = @limit.map(limit => limit - (budget - roomy)) }
     }
     (_, some(limit)) if size <= limit => {
       @budget = min(limit, roomy)
@@ -64,8 +70,7 @@ fn build(edit budgets: Budgets, name: Name, size: Size, advice: Advice) -> Bool 
   budgets.evaluate(name.name, "b", size, _ => advice).passed()
 }
 
-test "any steps agree with the model, and only add to the history" (steps: List<Step>) {
-  var budgets = Budgets.new(), models = [Model {}, Model {}]
+fn expect_agreement(edit budgets: Budgets, edit models: [Model; 2], steps: [Step]) {
   for step in steps {
     before = copy budgets
     match step {
@@ -92,4 +97,66 @@ test "any steps agree with the model, and only add to the history" (steps: List<
       expect history.size == model.entries and history[..earlier.size] == earlier
     }
   }
+}
+
+test "any steps agree with the model, and only add to the history" (steps: List<Step>) {
+  var budgets = Budgets.new(), models = [Model {}, Model {}]
+  expect_agreement(edit budgets, edit models, steps)
+}
+
+// Takes a build's step, and returns its entry as an old file has it.
+fn Model.old_build(edit self, size: Int, headroom: Int?) -> Text {
+  was = @budget
+  passed = @build(size, headroom)
+  now = @budget else panic("a build leaves a budget")
+  verdict = match was {
+    none => "started"
+    some(budget) if now > budget => "raised"
+    some(budget) if now < budget => "tightened"
+    else => if not passed { "exceeded" } else if headroom is none { "flagged" } else { "held" }
+  }
+
+  advice = headroom.map(bytes => "\"headroom\":{bytes}") else `"suspicious":"odd"`
+  old_budget = was.map(budget => ",\"old_budget\":{budget}") else ""
+  "\{\"evaluated\":\{\"build\":\"b\",\"size\":{size},\"advice\":\{{advice}},"
+    + "\"verdict\":\"{verdict}\"{old_budget},\"new_budget\":{now}}}"
+}
+
+// Takes the steps by the old rules, and returns the file that the package then saved.
+fn old_file(edit models: [Model; 2], steps: [Step]) -> Text {
+  var histories = Map<Name, List<Text>>()
+  for edit model in models { model.lowers_limits = false }
+  for step in steps {
+    (name, entry) = match step {
+      :build(name, size, headroom) => (name, models[Int(name)].old_build(size, headroom))
+      :doubted_build(name, size) => (name, models[Int(name)].old_build(size, none))
+      :allow(name, limit) => {
+        if not models[Int(name)].allow(limit) { continue }
+        (name, `{"exception_recorded":{"person":"Ann","reason":"maps","limit":` + "{limit}}}")
+      }
+      :withdraw(name) => {
+        if not models[Int(name)].withdraw() { continue }
+        (name, `{"exception_withdrawn":{"person":"Bo","reason":"dropped"}}`)
+      }
+      :save_and_load => continue
+    }
+
+    histories.get_or_insert(name, []).push(entry)
+  }
+
+  for edit model in models { model.lowers_limits = true }
+  members = histories.map((name, entries) => "\"{name.name}\":[{entries.join(",")}]")
+  json.pretty(`{"histories":{` + members.join(",") + "}}")
+}
+
+test "any old file loads, and later steps agree with the model" (
+  old_steps: List<Step>,
+  steps: List<Step>,
+) {
+  var models = [Model {}, Model {}]
+
+  // An exception is open from the start, so that savings often come under one.
+  opening: List<Step> = [:build(:web, 10, 0), :allow(:web, 12)]
+  var budgets = Budgets.from_json(old_file(edit models, opening + old_steps))
+  expect_agreement(edit budgets, edit models, [:save_and_load] + steps)
 }
