@@ -24,7 +24,7 @@ pub type Review = policies.Review
 
 // Every component's budget and history.
 pub type Budgets { components: Map<Text, Component> }
-  // An empty history could be saved, but wouldn't load.
+  // An empty history, or too many old entries, could be saved but wouldn't load.
   claim saved.are_all_built(@components)
 
   // The earlier history is always a prefix of the later one. This claim and the next don't cover

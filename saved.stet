@@ -75,6 +75,7 @@ pub fn decode(source: [u8]) -> Map<Text, Component> fails LoadError {
     invariant components.keys() == saved.histories.keys()[..components.size]
     invariant every loaded, component in components {
       saved.histories.get(loaded) == component.history
+        and saved.old_entries_of(loaded) == component.old_entries
     }
 
     components[name] = rebuild(name, history, saved.old_entries_of(name))
@@ -86,6 +87,8 @@ pub fn decode(source: [u8]) -> Map<Text, Component> fails LoadError {
 
 // With too high a count, builds that are still to come would be taken for old ones.
 fn check_old_entries(saved: Saved) fails LoadError {
+  claim succeeds == every name: Text { saved.old_entries_of(name) <= saved.entries_of(name) }
+
   counts = saved.old_entries else return
   for name, count in counts {
     if count > saved.entries_of(name) { fail :malformed("{name} has too many old entries") }
@@ -107,7 +110,8 @@ fn rebuild(name: Str, history: [Entry], old_entries: Size) -> Component fails Lo
   component
 }
 
-// Whether a text has the whole history of each of these components, in order, and of no others.
+// Whether a text has the whole history of each of these components, in order, and of no others,
+// and says which of their entries are old.
 pub spec fn holds(source: [u8], components: Map<Text, Component>) -> Bool {
   is_utf8(json.unmarked(source)) and any saved: Saved {
     json.means_strictly(json.unmarked(source), saved) and has_histories_of(saved, components)
@@ -116,13 +120,22 @@ pub spec fn holds(source: [u8], components: Map<Text, Component>) -> Bool {
 
 spec fn has_histories_of(saved: Saved, components: Map<Text, Component>) -> Bool {
   saved.histories.keys() == components.keys()
-    and every name, component in components { saved.histories.get(name) == component.history }
+    and (every name, component in components { saved.histories.get(name) == component.history })
+    and every name: Text {
+      saved.old_entries_of(name) == (components.get(name)?.old_entries else 0)
+    }
 }
 
+// Whether each component has an entry, and its next one won't be taken for an old one.
 pub spec fn are_all_built(components: Map<Text, Component>) -> Bool {
-  every _, component in components { not component.history.is_empty() }
+  every _, component in components {
+    not component.history.is_empty() and component.old_entries <= component.history.size
+  }
 }
 
 spec fn have_same_histories(a: Map<Text, Component>, b: Map<Text, Component>) -> Bool {
-  a.keys() == b.keys() and every name: Text { a.get(name)?.history == b.get(name)?.history }
+  a.keys() == b.keys() and every name: Text {
+    a.get(name)?.history == b.get(name)?.history
+      and a.get(name)?.old_entries == b.get(name)?.old_entries
+  }
 }
