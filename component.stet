@@ -191,7 +191,7 @@ spec fn exception_after(history: [Entry], old_entries: Int) -> Exception? {
 }
 
 // How many bytes a build took off its budget.
-pub spec fn savings(build: Evaluation) -> Int {
+spec fn savings(build: Evaluation) -> Int {
   was = build.old_budget else return 0
   max(was - build.new_budget, 0)
 }

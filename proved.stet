@@ -57,6 +57,33 @@ spec fn ceiling(budgets: Budgets, name: Str) -> Int {
   max(budgets.budget(name) else 0, budgets.open_exception(name)?.limit else 0)
 }
 
+// Savings are never handed back: all that a budget rises in a run adds up to no more than the bytes
+// that its exception allowed when the run began, whatever savings, saves and loads come between.
+pub fn total_rise(edit budgets: Budgets, name: Str, builds: [Build]) -> Int {
+  require budgets.budget(name) is not none
+
+  claim if not builds.any(build => build.reloads) { succeeds }
+  claim if succeeds { result <= allowance(old budgets, name) }
+
+  var total = 0
+  for build in builds {
+    invariant budgets.budget(name) is not none
+    invariant 0 <= total and total + allowance(budgets, name) <= allowance(old budgets, name)
+
+    before = budgets.budget(name) else 0
+    if build.reloads { budgets = reloaded(budgets) }
+    _ = budgets.evaluate(build.name, build.label, build.size, _ => build.advise()) catch _ {}
+    total += max((budgets.budget(name) else 0) - before, 0)
+  }
+
+  total
+}
+
+// How many bytes of growth a component's open exception allows.
+spec fn allowance(budgets: Budgets, name: Str) -> Int {
+  ceiling(budgets, name) - (budgets.budget(name) else 0)
+}
+
 // Running a build twice in a row never changes whether it passes, even under another policy.
 pub fn rerun_agrees(edit budgets: Budgets, name: Str, size: Size, advice: [Advice; 2]) -> Bool {
   claim result
