@@ -1,5 +1,6 @@
 // Saves and loads budgets far larger than a test can afford: 2,000 components, and a history of
-// 200,000 entries that ends with savings and an open exception.
+// 200,000 entries that ends with savings and an open exception, whose limit more savings have
+// lowered.
 
 import ratchet { Budgets, Exception }
 
@@ -11,6 +12,7 @@ fn main() {
   for build in 0..200_000 { _ = budgets.evaluate("web", "b{build}", 1000) }
   _ = budgets.evaluate("web", "cleanup", 500)
   budgets.record_exception("web", Exception { person: "Ann", reason: "maps", limit: 600 })
+  _ = budgets.evaluate("web", "more cleanup", 400)
 
   var loaded = Budgets.from_json(budgets.to_json())
   if loaded.names() != budgets.names() { fail Lost { what: "a component" } }
@@ -19,5 +21,6 @@ fn main() {
   }
 
   if loaded.evaluate("web", "regrown", 1000).passed() { fail Lost { what: "the savings" } }
-  if loaded.evaluate("web", "maps", 600).new_budget != 600 { fail Lost { what: "the exception" } }
+  if loaded.evaluate("web", "maps", 499).passed() { fail Lost { what: "the lowered limit" } }
+  if loaded.evaluate("web", "maps", 498).new_budget != 498 { fail Lost { what: "the exception" } }
 }
