@@ -28,7 +28,8 @@ pub type Budgets { components: Map<Text, Component> }
   claim saved.are_all_built(@components)
 
   // The earlier history is always a prefix of the later one. This claim and the next don't cover
-  // a plain function, so whatever edits a Budgets has to be a method.
+  // a plain function, so whatever edits a Budgets has to be a method. test/interface.sh fails on
+  // any new public function.
   claim every pub method {
     every name: Text { is_prefix((old self).history(name), @history(name)) }
   }

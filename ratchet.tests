@@ -14,6 +14,13 @@ test "savings can't be spent again" {
   expect budgets.budget("app") == 816
 }
 
+test "a build that's far too large doesn't start its component afresh" {
+  var budgets = Budgets.new()
+  _ = budgets.evaluate("app", "b1", 1000)
+  expect budgets.evaluate("app", "b2", 5000).verdict == :exceeded
+  expect budgets.budget("app") == 1020 and budgets.history("app").size == 2
+}
+
 test "small steps can't creep past the budget" {
   var budgets = Budgets.new()
   for size in 1000..=1020 { expect budgets.evaluate("app", "b{size}", size).passed() }
