@@ -66,6 +66,16 @@ pub fn decode(source: [u8]) -> Map<Text, Component> fails LoadError {
     }
   }
 
+  // An exception that's open in an old file has the limit that its person gave.
+  claim if succeeds and is_old_file(source) {
+    every _, component in result {
+      component.old_entries == component.history.size
+        and if component.exception is some(open) {
+          component.history.has(:exception_recorded(open))
+        }
+    }
+  }
+
   // A field that was skipped here would be missing from the history after the next save.
   saved = json.decode_strict<Saved>(source) catch e { fail :malformed("{e}") }
   check_old_entries(saved)
@@ -115,6 +125,12 @@ fn rebuild(name: Str, history: [Entry], old_entries: Size) -> Component fails Lo
 pub spec fn holds(source: [u8], components: Map<Text, Component>) -> Bool {
   is_utf8(json.unmarked(source)) and any saved: Saved {
     json.means_strictly(json.unmarked(source), saved) and has_histories_of(saved, components)
+  }
+}
+
+spec fn is_old_file(source: [u8]) -> Bool {
+  is_utf8(json.unmarked(source)) and any saved: Saved {
+    json.means_strictly(json.unmarked(source), saved) and saved.old_entries is none
   }
 }
 
