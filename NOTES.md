@@ -23,6 +23,7 @@ None.
 - The lowered limit is the one that counts. It decides whether a build passes, caps the raised budget and is what `open_exception` reports. The entry that recorded the exception keeps the limit that the person gave.
 - An exception that's open in an old file loads with its recorded limit, and only later tightenings lower it.
 - Loading refuses a rise past a lowered limit. It needn't detect a history that was consistently rewritten to look like an old one.
+- A file that counts more old entries than a history has is refused as malformed.
 - A first budget comes from the component's first build, even a flagged one. So a renamed component starts afresh, with the verdict `:started`.
 - A flagged build that fits passes, and leaves the budget alone. One that needs an exception uses it up.
 - An evaluation judges one component alone, so one component's excess doesn't hold back the others.

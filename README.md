@@ -34,6 +34,8 @@ demo/main.stet is a whole program to start from.
 | `:raised` | is too large, but within an open exception's limit | rises to the size plus the headroom, or to the limit if that's lower |
 | `:exceeded` | is too large, so `passed()` is false | stays |
 
+An exception doesn't hand savings back. When a build tightens a budget, an open exception's limit falls by the same number of bytes. Say that one allows a budget of 1,020 to reach 1,100, and a cleanup brings the budget down to 408. The limit is then 488, which is what `open_exception` reports and what builds are judged by. The history's entry still says 1,100.
+
 ## Policies
 The default policy leaves a headroom of 2%, rounded up, and flags nothing, so a broken build that measures 0 tightens its budget to 0. To guard against that, pass your own. It's given a `Review`, with the component's `name`, `size`, `budget` and `history`, and answers `:headroom(bytes)` or `:suspicious(why)`.
 
@@ -80,9 +82,12 @@ Builds count in the order that they're evaluated, so an older commit that's eval
 
 Loading replays each history, and refuses an entry that the rules wouldn't have made. It can't tell if a history was cut short or consistently rewritten, or whether a person is who they say, so control who may write the file.
 
+An old file, which was saved before tightenings lowered limits, loads as it did. An exception that's open in it has its recorded limit, and only later tightenings lower that. Every file that's saved now has the field `old_entries`, which counts the entries of each history that came from an old file. Earlier versions of this package refuse that field, so upgrade all the jobs that share a file together.
+
 ## What's proved
 These hold for every size and every length of history, and whatever a policy answers.
 - A budget rises only if that component's history already has an open exception, with a person and a reason, and never above its limit. The rise closes the exception.
+- A build that tightens a budget lowers an open exception's limit by exactly as many bytes, and leaves its person and reason. Any other build leaves it as it was, or uses it up. An exception that's just been recorded has its own limit.
 - A first budget is exactly the size plus the headroom. So is a raised one, unless the limit is lower. A flagged build gets no headroom.
 - A build that fits never raises its budget. It leaves the lower of the old budget and its size plus the headroom, or the old budget if it's flagged.
 - A build that exceeds its budget never tightens it, and passes exactly when an open exception's limit covers it.
@@ -90,19 +95,21 @@ These hold for every size and every length of history, and whatever a policy ans
 - Each evaluation, exception and withdrawal adds one entry to the history, and no method changes or removes one. A call that fails changes nothing, and no call touches another component.
 - A policy is asked once for each evaluation. It's shown the right name, size and budget, and the component's whole history, and its answer is the one that's used. If none is passed, the headroom is 2%. `recent_sizes`, `percent_headroom` and `default_policy` give exactly what's described.
 - Loading what was saved never gives anything but the same components, in the same order, with the same histories, budgets and open exceptions.
-- Any file that loads gives just the histories that are written in it, and in each of them an exception accounts for every rise.
+- Any file that loads gives just the histories that are written in it, and in each of them an exception accounts for every rise. Its limit is the lowered one, apart from savings in entries that the file says are old. An exception that's open in an old file loads with a limit that's recorded in its history.
 - Once a component has a budget, no run of builds lets it grow past that budget, even if the run saves and loads between builds. If an exception was open when the run began, the ceiling is its limit instead.
+- All that a budget rises in such a run adds up to no more than the bytes that its open exception allowed when the run began, whatever savings come between.
 
-The claims are in ratchet.stet, and those about several calls are in proved.stet.
+The claims are in ratchet.stet, those about files are in saved.stet and component.stet, and those about several calls are in proved.stet.
 
 **Where the proofs stop.**
 - A saved file is proved to load as long as it has no escape for half a surrogate pair, such as a lone `\ud83d`. That `to_json` never writes one is only tested, on every Unicode character, since Stet's `json.pretty` doesn't claim it. Such a file would be refused, and not misread.
 - They go from the text that `to_json` returns to the text that `from_json` is given. Keeping that text safe and current is up to you.
 - `evaluate` is proved for policies that give any answer or fail. A policy that panics or never returns is outside the proofs.
+- That history only grows is proved of methods, and a plain function could go around it. So test/interface.sh lists the package's public functions, and fails on any other until a person has checked it and added it.
 - They assume the claims of Stet's standard library, which includes its JSON.
 
 **Checked by the compiler:** a policy can't edit the history, or write or remove a file. test/misuse.sh checks that such programs are still refused.
 
-**Only tested:** that the saved format stays the same, which reason a refusal or a load error gives, and that the example above keeps jobs apart. Generated runs are also compared with a plain model, and test/large.stet saves and loads 200,000 entries.
+**Only tested:** that the saved format stays the same, that every old file still loads, which reason a refusal or a load error gives, and that the example above keeps jobs apart. Generated runs, some of which start from an old file, are also compared with a plain model, and test/large.stet saves and loads 200,000 entries.
 
 **Checked at run time:** a size or a limit outside 0 to 2^56, or a percent outside 0 to 100, is a caller's mistake, which panics. So convert outside numbers with `Size.of`.
