@@ -4,21 +4,27 @@
 None.
 
 ## Rules that must always hold
+A build here is one component's. A whole build is all the sizes that one call of `evaluate_build` judges.
+
 1. A budget never rises unless an exception that a person recorded for that component, with a reason, allows the new value. It never rises above that exception's limit.
 2. A build that fits its budget never raises it, whatever the policy says.
 3. A build that exceeds its budget never tightens it.
-4. Savings are kept: a build that fits, and isn't flagged, leaves the budget no higher than its size plus the headroom.
-5. A build passes exactly when its size is within the budget that it leaves, so the same size passes next time.
+4. Savings are kept: a build that fits, and isn't flagged, leaves the budget no higher than its size plus the headroom. In a whole build, they're kept only if that passes.
+5. A build that isn't set aside passes exactly when its size is within the budget that it leaves, so the same size passes next time. One that's set aside hasn't passed.
 6. History only grows, and no budget is lost. Each evaluation adds exactly one entry, and nothing that the package offers, nor a policy, changes or removes one.
-7. What happens to one component never touches another.
+7. What happens to one component never touches another, except that in a whole build one can hold back the others.
 8. A first or a raised budget is no more than the build's size plus the headroom, however high the exception's limit is.
 9. A policy is shown its component's whole history, and can only read.
-10. Saving and loading gives back every component, with its whole history, its budget and its open exception. So these rules hold from one build to the next.
+10. Saving and loading gives back every component, with its whole history, its budget, its open exception and whether it's retired. So these rules hold from one build to the next.
 11. An exception never raises a budget by more bytes than it allowed when it was recorded, however many savings, saves and loads come between. For one that's open in an old file, count from when that file is loaded. An old file is one that was saved before tightenings lowered limits.
 12. Every old file loads with the histories, budgets and open exceptions that it had, even where a build spent savings. Those budgets go on saving and loading after more builds.
+13. A whole build that fails changes nothing but histories. Every budget, open exception and retirement, and the list of names, is as it was.
+14. A whole build that passes has measured every component that isn't retired, and each size fits the budget that it leaves.
+15. Retiring a component and bringing it back never raises its budget without an exception.
+16. With the default policy, judging a whole build doesn't get slower as histories get longer.
 
 ## Other rules
-- An exception lasts until it's used once, withdrawn or replaced. One that replaces another starts at its own limit.
+- An exception lasts until it's used once, withdrawn or replaced, or its component is retired. One that replaces another starts at its own limit.
 - When a build tightens a budget, an open exception's limit falls by the same number of bytes. It stays open, with the same person and reason. Nothing else lowers a limit.
 - The lowered limit is the one that counts. It decides whether a build passes, caps the raised budget and is what `open_exception` reports. The entry that recorded the exception keeps the limit that the person gave.
 - An exception that's open in an old file loads with its recorded limit, and only later tightenings lower it.
@@ -26,11 +32,20 @@ None.
 - A file that counts more old entries than a history has is refused as malformed.
 - A first budget comes from the component's first build, even a flagged one. So a renamed component starts afresh, with the verdict `:started`.
 - A flagged build that fits passes, and leaves the budget alone. One that needs an exception uses it up.
-- An evaluation judges one component alone, so one component's excess doesn't hold back the others.
+- `evaluate` judges one component alone, so there one component's excess doesn't hold back the others.
 - Builds count in the order that they're evaluated, reruns included.
 - A flagged build that has to set a budget, as a first build or by an exception, gets no headroom. Its verdict is still `:started` or `:raised`, and the flag is in its `advice`.
 - A budget can tighten without the size dropping, if the policy now asks for less headroom or has stopped flagging it.
 - Recording an exception doesn't move the budget, and one for a component that has never been built is refused.
 - A person or a reason is blank if it's only whitespace or zero-width spaces. Other invisible characters, such as a direction mark, count as text.
 - Names are compared exactly, and a component is never forgotten. A build's label needn't be unique, so a rerun adds another entry.
-- `recent_sizes` is newest first, and counts flagged builds but not failed ones.
+- `recent_sizes` is newest first, and counts flagged builds but not failed ones, nor those that were set aside.
+- A whole build passes exactly when no component is missing and none would exceed if judged alone. A component is missing if it has a budget, isn't retired and isn't measured, and it gets no entry.
+- A whole build asks the policy once for each size, in order, before anything changes, even if it's bound to fail. If the policy fails, it isn't asked about the sizes after that one, and nothing changes.
+- A whole build that passes does what judging each size in turn would. In one that fails, a component that exceeds gets its usual entry, and each other measured one gets an entry that sets it aside. A name with no budget is set aside in the report alone.
+- A report lists those that exceeded, then the missing in the order of their first builds, then the rest. The measured ones are in the order given. A missing component's line has its budget, though the text doesn't show it.
+- A report's text has no newline at its end. It gives labels, names and a policy's reasons as they are, even if they have line breaks.
+- Retiring a component adds one entry and closes its open exception. It keeps its budget, its history and its place among the names, and an exception may be recorded for it meanwhile.
+- Retiring is refused for an unknown component, a blank person, a blank reason or a component that's already retired. If several apply, the first of those is given. An unknown component isn't retired.
+- A retired component comes back only when it passes alone, or is measured in a whole build that passes. A flagged size that passes counts.
+- Loading refuses a retirement that would have been refused, and a set-aside entry for a component that had no budget or would have exceeded it. It refuses either among the entries that a file says are old, since no old file had them. It doesn't compare one component's history with another's.
