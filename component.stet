@@ -22,18 +22,23 @@ pub data Exception { person: Text, reason: Text, limit: Size }
 
 pub data Withdrawal { person: Text, reason: Text }
 
+// A person's word that a whole build needn't measure a component any more.
+pub data Retirement { person: Text, reason: Text }
+
 pub type Entry =
   | evaluated(Evaluation)
   | exception_recorded(Exception)
   | exception_withdrawn(Withdrawal)
+  | retired(Retirement)
 
-// Why an exception wasn't recorded or withdrawn.
+// Why an exception wasn't recorded or withdrawn, or a component wasn't retired.
 pub type Refusal =
   | unknown_component
   | blank_person
   | blank_reason
   | limit_not_above_budget
   | no_open_exception
+  | already_retired
 
 Refusal is Shown {
   fn text(self) -> Text {
@@ -43,6 +48,7 @@ Refusal is Shown {
       :blank_reason => "the reason is blank"
       :limit_not_above_budget => "the limit isn't above the component's budget"
       :no_open_exception => "the component has no open exception"
+      :already_retired => "the component is already retired"
     }
   }
 }
@@ -51,12 +57,14 @@ pub type Component {
   pub readonly history: List<Entry> = [],
   pub readonly budget: Budget? = none,
   pub readonly exception: Exception? = none,
+  pub readonly is_retired: Bool = false,
 
   // How many of the history's first entries were made before tightenings lowered limits.
   pub readonly old_entries: Size,
 }
   claim @budget == budget_after(@history)
   claim @exception == exception_after(@history, @old_entries)
+  claim @is_retired == is_retired_after(@history)
   claim if @exception is some(open) { not open.person.is_blank() and not open.reason.is_blank() }
   claim if @exception is some(open) { @budget is some(budget) and budget < open.limit }
   claim is_lawful(@history, @old_entries)
@@ -81,13 +89,13 @@ pub fn Component.evaluate(edit self, build: Str, size: Size, take advice: Advice
   }
 
   // The person approved some bytes of growth, and not the spending of later savings.
-  is_old = @history.size < @old_entries
-  if decision.verdict == :tightened and not is_old and @budget is some(budget) {
+  if decision.verdict == :tightened and not @is_next_entry_old() and @budget is some(budget) {
     if edit @exception is some(open) { open.limit -= budget - decision.budget }
   }
 
   @history.push(:evaluated(evaluation))
   @budget = decision.budget
+  if evaluation.passed() { @is_retired = false }
 
   // If it stayed open, later savings could be spent again with nobody's say.
   if decision.verdict == :raised { @exception = none }
@@ -111,6 +119,15 @@ pub fn Component.withdraw_exception(edit self, take withdrawal: Withdrawal) fail
   @exception = none
 }
 
+pub fn Component.retire(edit self, take retirement: Retirement) fails Refusal {
+  if @budget is none { fail :unknown_component }
+  check_not_blank(retirement.person, retirement.reason)
+  if @is_retired { fail :already_retired }
+  @history.push(:retired(retirement))
+  @exception = none
+  @is_retired = true
+}
+
 // Does again what a saved entry says was done, and returns whether that gives the same entry.
 pub fn Component.replay(edit self, entry: Entry) -> Bool {
   claim result == may_follow(old @history, @old_entries, entry)
@@ -120,10 +137,16 @@ pub fn Component.replay(edit self, entry: Entry) -> Bool {
     :evaluated(saved) => return @evaluate(saved.build, saved.size, saved.advice) == saved
     :exception_recorded(exception) => @record_exception(exception) catch _ { return false }
     :exception_withdrawn(withdrawal) => @withdraw_exception(withdrawal) catch _ { return false }
+    :retired(retirement) => {
+      if @is_next_entry_old() { return false }  // No old file had such an entry.
+      @retire(retirement) catch _ { return false }
+    }
   }
 
   true
 }
+
+fn Component.is_next_entry_old(self) -> Bool { @history.size < @old_entries }
 
 fn check_not_blank(person: Str, reason: Str) fails Refusal {
   if person.is_blank() { fail :blank_person }
@@ -151,6 +174,11 @@ spec fn may_follow(earlier: [Entry], old_entries: Int, entry: Entry) -> Bool {
       and not exception.reason.is_blank()
     :exception_withdrawn(withdrawal) =>
       open is not none and not withdrawal.person.is_blank() and not withdrawal.reason.is_blank()
+    :retired(retirement) => earlier.size >= old_entries
+      and budget is not none
+      and not is_retired_after(earlier)
+      and not retirement.person.is_blank()
+      and not retirement.reason.is_blank()
   }
 }
 
@@ -165,12 +193,21 @@ spec fn is_unexcused_rise(earlier: [Entry], old_entries: Int, entry: Entry) -> B
 spec fn budget_after(history: [Entry]) -> Budget? {
   match try history.last() {
     :evaluated(evaluation) => evaluation.new_budget
-    :exception_recorded(_) | :exception_withdrawn(_) => budget_after(history[..history.size - 1])
+    :exception_recorded(_) | :exception_withdrawn(_) | :retired(_) =>
+      budget_after(history[..history.size - 1])
   }
 }
 
-// The latest exception in a history, unless it has since been used or withdrawn. Its limit is less
-// by what each later build has saved, unless that build's entry is old.
+// Whether a history has a retirement, with no build that passed since.
+spec fn is_retired_after(history: [Entry]) -> Bool {
+  last = history.last() else return false
+  if last is :retired(_) { return true }
+  if last is :evaluated(build) and build.verdict != :exceeded { return false }
+  is_retired_after(history[..history.size - 1])
+}
+
+// The latest exception in a history, unless it has since been used, withdrawn or closed by a
+// retirement. Its limit is less by what each later build has saved, unless that entry is old.
 spec fn exception_after(history: [Entry], old_entries: Int) -> Exception? {
   claim if result is some(open) { was_recorded(history, open) }
 
@@ -180,7 +217,7 @@ spec fn exception_after(history: [Entry], old_entries: Int) -> Exception? {
   }
 
   match try history.last() {
-    :evaluated(Evaluation { verdict: :raised, .. }) | :exception_withdrawn(_) => none
+    :evaluated(Evaluation { verdict: :raised, .. }) | :exception_withdrawn(_) | :retired(_) => none
     :evaluated(build) => {
       open = try exception_after(history[..history.size - 1], old_entries)
       if history.size <= old_entries { return open }

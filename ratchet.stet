@@ -17,6 +17,7 @@ pub type Entry = component.Entry
 pub type Evaluation = component.Evaluation
 pub type Exception = component.Exception
 pub type Withdrawal = component.Withdrawal
+pub type Retirement = component.Retirement
 pub type Refusal = component.Refusal
 pub type LoadError = saved.LoadError
 pub type Percent = policies.Percent
@@ -71,6 +72,9 @@ pub fn Budgets.budget(self, name: Str) -> Budget? { (try @components.get(name)).
 pub fn Budgets.open_exception(self, name: Str) -> Exception? {
   (try @components.get(name)).exception
 }
+
+// Whether a person has retired a component, and it hasn't passed since. An unknown one isn't.
+pub fn Budgets.is_retired(self, name: Str) -> Bool { @components.get(name)?.is_retired else false }
 
 // All that has happened to a component, oldest first.
 pub fn Budgets.history(self, name: Str) -> [Entry] {
@@ -204,6 +208,13 @@ pub fn Budgets.withdraw_exception(edit self, name: Str, withdrawal: Withdrawal) 
 
   edit found = @components.get(name) else fail :unknown_component
   found.withdraw_exception(withdrawal)
+}
+
+// Lets whole builds leave a component out, and closes its open exception. It keeps its budget, so
+// if it's measured again, it's judged against that, and comes back when it passes.
+pub fn Budgets.retire(edit self, name: Str, retirement: Retirement) fails Refusal {
+  edit found = @components.get(name) else fail :unknown_component
+  found.retire(retirement)
 }
 
 // A budget is never lost, and if it's higher than before, then the component's history already had

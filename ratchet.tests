@@ -269,3 +269,54 @@ test "an exception keeps its one byte when the largest budget falls to nothing" 
   expect budgets.build_web(2) == (:exceeded, 0, up_to(1))
   expect budgets.build_web(1) == (:raised, 1, none)
 }
+
+const merged = Retirement { person: "Ann", reason: "it's part of web now" }
+
+test "a retired component keeps its budget, its history and its place, but not its exception" {
+  var budgets = web_and_cli()
+  budgets.record_exception("web", up_to(3000))
+  earlier = copy budgets.history("web")
+  budgets.retire("web", merged)
+  expect budgets.is_retired("web") and not budgets.is_retired("cli")
+  expect budgets.budget("web") == 1020 and budgets.open_exception("web") is none
+  expect budgets.history("web") == earlier + [:retired(merged)]
+  expect budgets.names() == ["web", "cli"]
+}
+
+test "retiring needs a known component that isn't retired yet, a person and a reason" {
+  var budgets = web_and_cli()
+  blank = each("", " \t\n", "\u{a0}")
+  expect budgets.retire("wbe", merged) fails :unknown_component
+  expect budgets.retire("cli", Retirement { ..merged, person: blank }) fails :blank_person
+  expect budgets.retire("cli", Retirement { ..merged, reason: blank }) fails :blank_reason
+  expect budgets == web_and_cli() and not budgets.is_retired("wbe")
+
+  budgets.retire("cli", merged)
+  budgets.record_exception("cli", up_to(3000))
+  before = copy budgets
+  expect budgets.retire("cli", merged) fails :already_retired
+  expect budgets == before
+}
+
+test "a retired component is judged against the budget that it kept, and comes back by passing" {
+  var budgets = Budgets.new()
+  _ = budgets.evaluate("cli", "b1", 2000)
+  budgets.retire("cli", merged)
+  expect budgets.evaluate("cli", "b2", 2500).verdict == :exceeded
+  budgets.record_exception("cli", up_to(3000))
+  expect budgets.is_retired("cli")
+
+  last = budgets.evaluate("cli", "b3", 2500)
+  expect last.verdict == :raised and last.new_budget == 2550
+  expect not budgets.is_retired("cli") and budgets.history("cli").size == 5
+}
+
+test "a flagged build brings a component back, and a withdrawal doesn't" {
+  var budgets = web_and_cli()
+  budgets.retire("cli", merged)
+  budgets.record_exception("cli", up_to(3000))
+  budgets.withdraw_exception("cli", dropped)
+  expect budgets.is_retired("cli")
+  expect budgets.evaluate("cli", "b2", 1, _ => :suspicious("tiny")).verdict == :flagged
+  expect not budgets.is_retired("cli")
+}

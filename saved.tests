@@ -1,4 +1,4 @@
-import ./ratchet { Budgets, Exception, Withdrawal }
+import ./ratchet { Budgets, Exception, Retirement, Withdrawal }
 
 // Files like this are in users' hands, so it has to go on loading, with or without `old_entries`.
 const sample = [
@@ -18,7 +18,7 @@ const sample = [
 
 const old_sample = sample.replace(`"old_entries":{},`, "")
 
-test "the saved form has every kind of entry, and gives back the budget and the open exception" {
+test "the saved form has builds and exceptions, and gives back the budget and the open exception" {
   var budgets = Budgets.new()
   _ = budgets.evaluate("web", "b1", 100)
   _ = budgets.evaluate("web", "b2", 1, _ => :suspicious("tiny"))
@@ -56,6 +56,7 @@ fn expect_reads_back(text: Str) {
   _ = budgets.evaluate(text, text, 100, _ => :suspicious(text))
   budgets.record_exception(text, Exception { person: "A{text}", reason: "{text}.", limit: 200 })
   budgets.withdraw_exception(text, Withdrawal { person: "{text}.", reason: "B{text}" })
+  budgets.retire(text, Retirement { person: "C{text}", reason: "{text}!" })
   expect not json.has_lone_surrogate(budgets.to_json())
   expect Budgets.from_json(budgets.to_json()) == budgets
 }
@@ -127,4 +128,38 @@ test "a negative size, an unknown field or a second history for one name is refu
 test "there may be no components, but none may have an empty history" {
   expect Budgets.from_json(Budgets.new().to_json()).names().is_empty()
   expect Budgets.from_json(`{"histories":{"web":[]}}`) fails :empty_history("web")
+}
+
+// A file in which web has these entries.
+fn file_of(entries: [Str]) -> Text {
+  `{"old_entries":{},"histories":{"web":[` + entries.join(",") + "]}}"
+}
+
+const started = `{"evaluated":{"build":"b1","size":1000,"advice":{"headroom":20},`
+  + `"verdict":"started","new_budget":1020}}`
+
+const allowed = `{"exception_recorded":{"person":"Ann","reason":"maps","limit":1100}}`
+
+const retired = `{"retired":{"person":"Ann","reason":"merged"}}`
+
+test "a retirement is saved, and still closes the exception when it's loaded" {
+  var budgets = Budgets.from_json(file_of([started, allowed]))
+  budgets.retire("web", Retirement { person: "Ann", reason: "merged" })
+  expect budgets.to_json() == json.pretty(file_of([started, allowed, retired]))
+
+  loaded = Budgets.from_json(budgets.to_json())
+  expect loaded == budgets and loaded.is_retired("web") and loaded.open_exception("web") is none
+}
+
+test "a retirement that the rules wouldn't have made is refused" {
+  (source, index) = each(
+    (file_of([retired]), 0),
+    (file_of([started, retired.replace("Ann", " ")]), 1),
+    (file_of([started, retired.replace("merged", "")]), 1),
+    (file_of([started, retired, allowed, retired]), 3),
+    (file_of([started, retired]).replace(`"old_entries":{},`, ""), 1),
+    (file_of([started, retired]).replace(`{},`, `{"web":2},`), 1),
+  )
+
+  expect Budgets.from_json(source) fails LoadError.breaks_rules("web", index)
 }

@@ -11,11 +11,13 @@ pub fn Budgets.to_json(self) -> Text
 pub fn Budgets.names(self) -> List<Text>
 pub fn Budgets.budget(self, name: Str) -> Budget?
 pub fn Budgets.open_exception(self, name: Str) -> Exception?
+pub fn Budgets.is_retired(self, name: Str) -> Bool
 pub fn Budgets.history(self, name: Str) -> [Entry]
 pub fn Budgets.evaluate<E>(edit self, name: Str, build: Str, size: Size, policy: readonly fn(Review) -> Advice fails E = default_policy) -> Evaluation fails E
 pub fn default_policy(review: Review) -> Advice
 pub fn Budgets.record_exception(edit self, name: Str, exception: Exception) fails Refusal
 pub fn Budgets.withdraw_exception(edit self, name: Str, withdrawal: Withdrawal) fails Refusal
+pub fn Budgets.retire(edit self, name: Str, retirement: Retirement) fails Refusal
 pub fn Evaluation.passed(self) -> Bool
 pub fn Review.recent_sizes(self, count: Size) -> List<Size>
 pub fn Review.percent_headroom(self, percent: Percent) -> Advice'

@@ -1,7 +1,7 @@
 // Compares the package, as a user sees it, with a plain model that's written from NOTES.md.
 
 import json
-import ratchet { Advice, Budgets, Exception, Withdrawal }
+import ratchet { Advice, Budgets, Exception, Retirement, Withdrawal }
 
 // Few names and small numbers, so that steps often meet and often tie.
 type Name = web | cli
@@ -12,12 +12,14 @@ type Step =
   | doubted_build(Name, size: Small)
   | allow(Name, limit: Small)
   | withdraw(Name)
+  | retire(Name)
   | save_and_load
 
 data Model {
   budget: Int? = none,
   limit: Int? = none,
   entries: Int = 0,
+  is_retired: Bool = false,
   lowers_limits: Bool = true,  // The package that saved old files didn't.
 }
 
@@ -38,6 +40,7 @@ fn Model.build(edit self, size: Int, headroom: Int?) -> Bool {
     else => return false
   }
 
+  @is_retired = false
   true
 }
 
@@ -54,6 +57,14 @@ fn Model.withdraw(edit self) -> Bool {
   true
 }
 
+fn Model.retire(edit self) -> Bool {
+  if @budget is none or @is_retired { return false }
+  @is_retired = true
+  @limit = none
+  @entries += 1
+  true
+}
+
 fn allow(edit budgets: Budgets, name: Name, limit: Size) -> Bool {
   exception = Exception { person: "Ann", reason: "maps", limit }
   budgets.record_exception(name.name, exception) catch _ { return false }
@@ -63,6 +74,12 @@ fn allow(edit budgets: Budgets, name: Name, limit: Size) -> Bool {
 fn withdraw(edit budgets: Budgets, name: Name) -> Bool {
   withdrawal = Withdrawal { person: "Bo", reason: "dropped" }
   budgets.withdraw_exception(name.name, withdrawal) catch _ { return false }
+  true
+}
+
+fn retire(edit budgets: Budgets, name: Name) -> Bool {
+  retirement = Retirement { person: "Cy", reason: "merged" }
+  budgets.retire(name.name, retirement) catch _ { return false }
   true
 }
 
@@ -85,6 +102,7 @@ fn expect_agreement(edit budgets: Budgets, edit models: [Model; 2], steps: [Step
       :allow(name, limit) =>
         expect allow(edit budgets, name, limit) == models[Int(name)].allow(limit)
       :withdraw(name) => expect withdraw(edit budgets, name) == models[Int(name)].withdraw()
+      :retire(name) => expect retire(edit budgets, name) == models[Int(name)].retire()
       :save_and_load => budgets = Budgets.from_json(budgets.to_json())
     }
 
@@ -94,6 +112,7 @@ fn expect_agreement(edit budgets: Budgets, edit models: [Model; 2], steps: [Step
       earlier = before.history(name.name)
       expect budgets.budget(name.name) == model.budget
       expect budgets.open_exception(name.name)?.limit == model.limit
+      expect budgets.is_retired(name.name) == model.is_retired
       expect history.size == model.entries and history[..earlier.size] == earlier
     }
   }
@@ -138,7 +157,7 @@ fn old_file(edit models: [Model; 2], steps: [Step]) -> Text {
         if not models[Int(name)].withdraw() { continue }
         (name, `{"exception_withdrawn":{"person":"Bo","reason":"dropped"}}`)
       }
-      :save_and_load => continue
+      :retire(_) | :save_and_load => continue  // Nothing could be retired then.
     }
 
     histories.get_or_insert(name, []).push(entry)
