@@ -16,6 +16,9 @@ pub data Evaluation {
 
 pub fn Evaluation.passed(self) -> Bool { @verdict != :exceeded }
 
+// A size that would have passed, in a whole build that failed. It changed nothing.
+pub data SetAside { build: Text, size: Size, advice: Advice }
+
 // A person's permission for one component's budget to rise once, to at most `limit`. While it's
 // open, its limit falls as far as the budget does. The history keeps the limit that they gave.
 pub data Exception { person: Text, reason: Text, limit: Size }
@@ -30,6 +33,7 @@ pub type Entry =
   | exception_recorded(Exception)
   | exception_withdrawn(Withdrawal)
   | retired(Retirement)
+  | set_aside(SetAside)
 
 // Why an exception wasn't recorded or withdrawn, or a component wasn't retired.
 pub type Refusal =
@@ -102,6 +106,21 @@ pub fn Component.evaluate(edit self, build: Str, size: Size, take advice: Advice
   evaluation
 }
 
+pub fn Component.would_exceed(self, size: Size, advice: Advice) -> Bool {
+  rules.decide(@budget, @exception?.limit, size, advice).verdict == :exceeded
+}
+
+pub fn Component.set_aside(edit self, take aside: SetAside) {
+  require @can_set_aside(aside)
+
+  @history.push(:set_aside(aside))
+}
+
+// A name with no budget has no history to add to, and a size that exceeds is always judged.
+fn Component.can_set_aside(self, aside: SetAside) -> Bool {
+  @budget is not none and not @would_exceed(aside.size, aside.advice)
+}
+
 pub fn Component.record_exception(edit self, take exception: Exception) fails Refusal {
   budget = @budget else fail :unknown_component
   check_not_blank(exception.person, exception.reason)
@@ -137,9 +156,11 @@ pub fn Component.replay(edit self, entry: Entry) -> Bool {
     :evaluated(saved) => return @evaluate(saved.build, saved.size, saved.advice) == saved
     :exception_recorded(exception) => @record_exception(exception) catch _ { return false }
     :exception_withdrawn(withdrawal) => @withdraw_exception(withdrawal) catch _ { return false }
-    :retired(retirement) => {
-      if @is_next_entry_old() { return false }  // No old file had such an entry.
-      @retire(retirement) catch _ { return false }
+    :retired(_) | :set_aside(_) if @is_next_entry_old() => return false  // No old file had these.
+    :retired(retirement) => @retire(retirement) catch _ { return false }
+    :set_aside(aside) => {
+      if not @can_set_aside(aside) { return false }
+      @set_aside(aside)
     }
   }
 
@@ -179,6 +200,9 @@ spec fn may_follow(earlier: [Entry], old_entries: Int, entry: Entry) -> Bool {
       and not is_retired_after(earlier)
       and not retirement.person.is_blank()
       and not retirement.reason.is_blank()
+    :set_aside(aside) => earlier.size >= old_entries
+      and budget is some(current)
+      and aside.size <= max(current, open?.limit else 0)
   }
 }
 
@@ -193,7 +217,7 @@ spec fn is_unexcused_rise(earlier: [Entry], old_entries: Int, entry: Entry) -> B
 spec fn budget_after(history: [Entry]) -> Budget? {
   match try history.last() {
     :evaluated(evaluation) => evaluation.new_budget
-    :exception_recorded(_) | :exception_withdrawn(_) | :retired(_) =>
+    :exception_recorded(_) | :exception_withdrawn(_) | :retired(_) | :set_aside(_) =>
       budget_after(history[..history.size - 1])
   }
 }
@@ -223,6 +247,7 @@ spec fn exception_after(history: [Entry], old_entries: Int) -> Exception? {
       if history.size <= old_entries { return open }
       Exception { ..open, limit: try Size.of(open.limit - savings(build)) }
     }
+    :set_aside(_) => exception_after(history[..history.size - 1], old_entries)
     :exception_recorded(exception) => exception
   }
 }

@@ -15,6 +15,7 @@ pub type Budget = rules.Budget
 pub type Verdict = rules.Verdict
 pub type Entry = component.Entry
 pub type Evaluation = component.Evaluation
+pub type SetAside = component.SetAside
 pub type Exception = component.Exception
 pub type Withdrawal = component.Withdrawal
 pub type Retirement = component.Retirement

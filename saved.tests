@@ -163,3 +163,27 @@ test "a retirement that the rules wouldn't have made is refused" {
 
   expect Budgets.from_json(source) fails LoadError.breaks_rules("web", index)
 }
+
+fn set_aside(size: Size) -> Text {
+  `{"set_aside":{"build":"b2","size":` + "{size}" + `,"advice":{"headroom":8}}}`
+}
+
+test "a set-aside entry loads and saves, and leaves the budget, exception and retirement alone" {
+  source = file_of([started, retired, allowed, set_aside(each(400, 1020, 1100))])
+  budgets = Budgets.from_json(source)
+  expect budgets.budget("web") == 1020 and budgets.open_exception("web")?.limit == 1100
+  expect budgets.is_retired("web") and budgets.to_json() == json.pretty(source)
+}
+
+test "a set-aside entry that the rules wouldn't have made is refused" {
+  (source, index) = each(
+    (file_of([set_aside(400)]), 0),
+    (file_of([started, set_aside(1021)]), 1),
+    (file_of([started, allowed, set_aside(1101)]), 2),
+    (file_of([started, allowed, retired, set_aside(1021)]), 3),
+    (file_of([started, set_aside(400)]).replace(`"old_entries":{},`, ""), 1),
+    (file_of([started, set_aside(400)]).replace(`{},`, `{"web":2},`), 1),
+  )
+
+  expect Budgets.from_json(source) fails LoadError.breaks_rules("web", index)
+}
