@@ -7,8 +7,10 @@ must only panic explicitly
 
 import ./component { Component }
 import ./policy as policies
+import ./report
 import ./rules
 import ./saved
+import ./whole_build { Measurement }
 
 pub type Advice = rules.Advice
 pub type Budget = rules.Budget
@@ -23,6 +25,9 @@ pub type Refusal = component.Refusal
 pub type LoadError = saved.LoadError
 pub type Percent = policies.Percent
 pub type Review = policies.Review
+pub type Report = report.Report
+pub type ReportLine = report.ReportLine
+pub type Outcome = report.Outcome
 
 // Every component's budget and history.
 pub type Budgets { components: Map<Text, Component> }
@@ -157,9 +162,36 @@ pub fn Budgets.evaluate<E>(
   // Tooling acts on the verdict, as when it refuses a renamed component for being `:started`.
   claim if succeeds { result.verdict == verdict_for(result) }
 
-  advice = policy(Review { name, size, budget: @budget(name), history: @history(name) })
+  advice = @ask(name, size, policy)
   edit found = @components.get_or_insert(name, Component.new())
   found.evaluate(build, size, advice)
+}
+
+// Judges all of a build's sizes together. It passes if no component is missing and none exceeds,
+// and then does what `evaluate` would for each in turn. Otherwise it only adds to histories.
+// The policy is asked once for each size, in order. If it fails, so does this call, and nothing
+// changes.
+pub fn Budgets.evaluate_build<E>(
+  edit self,
+  build: Str,
+  sizes: Map<Text, Size>,
+  policy: readonly fn(Review) -> Advice fails E = default_policy,
+) -> Report fails E {
+  var measured = Map<Text, Measurement>()
+  for name, size in sizes {
+    measured[name] = Measurement { size, advice: @ask(name, size, policy) }
+  }
+
+  whole_build.judge(edit @components, build, measured)
+}
+
+fn Budgets.ask<E>(
+  self,
+  name: Str,
+  size: Size,
+  policy: readonly fn(Review) -> Advice fails E,
+) -> Advice fails E {
+  policy(Review { name, size, budget: @budget(name), history: @history(name) })
 }
 
 // Leaves a headroom of 2%, and flags nothing.

@@ -14,6 +14,7 @@ pub fn Budgets.open_exception(self, name: Str) -> Exception?
 pub fn Budgets.is_retired(self, name: Str) -> Bool
 pub fn Budgets.history(self, name: Str) -> [Entry]
 pub fn Budgets.evaluate<E>(edit self, name: Str, build: Str, size: Size, policy: readonly fn(Review) -> Advice fails E = default_policy) -> Evaluation fails E
+pub fn Budgets.evaluate_build<E>(edit self, build: Str, sizes: Map<Text, Size>, policy: readonly fn(Review) -> Advice fails E = default_policy) -> Report fails E
 pub fn default_policy(review: Review) -> Advice
 pub fn Budgets.record_exception(edit self, name: Str, exception: Exception) fails Refusal
 pub fn Budgets.withdraw_exception(edit self, name: Str, withdrawal: Withdrawal) fails Refusal

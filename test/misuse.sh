@@ -34,12 +34,14 @@ END
   fi
 }
 
-# The same, where the last argument is the start of a policy's body.
+# The same, where the last argument is the start of a policy's body. It tries both calls that take one.
 expect_policy_errors() {
-  expect_errors "$1" "$2" "  _ = budgets.evaluate(\"web\", \"b1\", 100, review => {
+  for call in 'evaluate("web", "b1", 100' 'evaluate_build("b1", Map<Text, Size>()'; do
+    expect_errors "$1, in ${call%%(*}" "$2" "  _ = budgets.$call, review => {
     $3
     review.percent_headroom(1)
   })"
+  done
 }
 
 expect_policy_errors "a policy logs and reads a file" "" \

@@ -1,0 +1,175 @@
+// Whole builds, as a user sees them.
+
+import ratchet { Budgets, Exception, Outcome, Report, ReportLine, Retirement, SetAside }
+import system { FakeLog }
+
+fn judge(edit budgets: Budgets, build: Str, take sizes: List<(Text, Size)>) -> Report {
+  budgets.evaluate_build(build, Map.of_pairs(sizes))
+}
+
+// The budgets are 1,020 for a and 2,040 for b.
+fn start() -> Budgets {
+  var budgets = Budgets.new()
+  expect judge(edit budgets, "b1", [("a", 1000), ("b", 2000)]).passed
+  expect budgets.budget("a") == 1020 and budgets.budget("b") == 2040
+  budgets
+}
+
+fn outcomes(report: Report) -> List<(Text, Outcome)> {
+  report.lines.map(line => (line.name, line.outcome))
+}
+
+fn reloaded(budgets: Budgets) -> Budgets { Budgets.from_json(budgets.to_json()) }
+
+fn up_to(person: Str, limit: Size) -> Exception { Exception { person, reason: "maps", limit } }
+
+const merged = Retirement { person: "Ann", reason: "merged" }
+
+test "a build that passes does what judging each component in turn does" {
+  var budgets = start()
+  report = judge(edit budgets, "b2", [("b", 2010), ("a", 800), ("c", 50)])
+  expect report.passed
+  expect outcomes(report)
+    == [("b", :judged(:held)), ("a", :judged(:tightened)), ("c", :judged(:started))]
+
+  var alone = Budgets.new()
+  for (name, size) in [("a", 1000), ("b", 2000)] { _ = alone.evaluate(name, "b1", size) }
+  for (name, size) in [("b", 2010), ("a", 800), ("c", 50)] { _ = alone.evaluate(name, "b2", size) }
+  expect budgets.to_json() == alone.to_json()
+}
+
+test "a commit that moves code and fails doesn't fail its revert" {
+  var budgets = start()
+  report = judge(edit budgets, "b2", [("a", 600), ("b", 2400), ("c", 50)])
+  expect not report.passed and budgets.names() == ["a", "b"]
+  expect outcomes(report) == [("b", :judged(:exceeded)), ("a", :set_aside), ("c", :set_aside)]
+
+  budgets = reloaded(budgets)
+  revert = judge(edit budgets, "b3", [("a", 1000), ("b", 2000)])
+  expect revert.passed and outcomes(revert) == [("a", :judged(:held)), ("b", :judged(:held))]
+  expect budgets.history("a").size == 3
+  expect budgets.history("a")[1]
+    == :set_aside(SetAside { build: "b2", size: 600, advice: :headroom(12) })
+
+  _ = budgets.evaluate("a", "b4", 1000, review => {
+    expect review.recent_sizes(9) == [1000, 1000]
+    :headroom(20)
+  })
+}
+
+test "a build that fails neither uses an exception nor lowers its limit" {
+  var budgets = start()
+  budgets.record_exception("a", up_to("Ann", 1600))
+  budgets.record_exception("b", up_to("Bo", 2100))
+  for size in [1500, 400] {
+    report = judge(edit budgets, "b2", [("a", size), ("b", 2101)])
+    expect not report.passed
+    expect outcomes(report) == [("b", :judged(:exceeded)), ("a", :set_aside)]
+  }
+
+  expect budgets.budget("a") == 1020 and budgets.open_exception("a") == up_to("Ann", 1600)
+  expect budgets.budget("b") == 2040 and budgets.open_exception("b") == up_to("Bo", 2100)
+
+  report = judge(edit budgets, "b4", [("a", 1500), ("b", 2100)])
+  expect report.passed and budgets.budget("a") == 1530 and budgets.budget("b") == 2100
+  expect budgets.open_exception("a") is none and budgets.open_exception("b") is none
+}
+
+test "a component that isn't measured fails the build until it's retired" {
+  var budgets = start()
+  report = judge(edit budgets, "b2", [("a", 900), ("d", 5000)])
+  expect not report.passed and budgets.history("b").size == 1
+  expect outcomes(report) == [("b", :missing), ("a", :set_aside), ("d", :set_aside)]
+
+  budgets.retire("b", merged)
+  again = judge(edit budgets, "b3", [("a", 900), ("d", 5000)])
+  expect again.passed and outcomes(again) == [("a", :judged(:tightened)), ("d", :judged(:started))]
+  expect budgets.names() == ["a", "b", "d"] and budgets.history("b").size == 2
+  expect budgets.names().map(name => budgets.budget(name)) == [918, 2040, 5100]
+
+  saved = budgets.to_json()
+  empty = judge(edit budgets, "b4", [])
+  expect not empty.passed and outcomes(empty) == [("a", :missing), ("d", :missing)]
+  expect budgets.to_json() == saved
+}
+
+test "on new budgets, a build with no sizes passes" {
+  var budgets = Budgets.new()
+  expect judge(edit budgets, "b1", []) == Report { build: "b1", passed: true, lines: [] }
+}
+
+test "a retired component comes back only in a build that passes" {
+  var budgets = start()
+  budgets.record_exception("b", up_to("Bo", 3000))
+  budgets.retire("b", merged)
+  budgets = reloaded(budgets)
+  larger = judge(edit budgets, "b2", [("a", 1000), ("b", 2500)])
+  expect not larger.passed and outcomes(larger) == [("b", :judged(:exceeded)), ("a", :set_aside)]
+  smaller = judge(edit budgets, "b3", [("a", 1021), ("b", 1500)])
+  expect not smaller.passed and outcomes(smaller) == [("a", :judged(:exceeded)), ("b", :set_aside)]
+  expect budgets.is_retired("b") and judge(edit budgets, "b4", [("a", 1000)]).passed
+
+  expect judge(edit budgets, "b5", [("a", 1000), ("b", 1500)]).passed
+  expect budgets.budget("b") == 1530 and not budgets.is_retired("b")
+  without = judge(edit budgets, "b6", [("a", 1000)])
+  expect not without.passed and outcomes(without) == [("b", :missing), ("a", :set_aside)]
+}
+
+data NoOpinion {}
+
+test "a policy that fails for one component leaves no trace of any" {
+  var budgets = start()
+  sizes = Map<Text, Size>.of_pairs([(each("a", "new"), 500), ("b", 2000)])
+  expect budgets.evaluate_build("b2", sizes, review => {
+    if review.name == "b" { fail NoOpinion {} }
+    :headroom(0)
+  }) fails NoOpinion {}
+
+  expect budgets.to_json() == start().to_json()
+}
+
+test "a policy is asked once for each size, in order, even if the build is bound to fail"
+    with Log = FakeLog.new() {
+  var budgets = start()
+  before = copy budgets
+  sizes = Map<Text, Size>.of_pairs([("c", 5), ("b", 9000)])
+  _ = budgets.evaluate_build("b2", sizes, review => {
+    expect review.name == sizes.key_at(Log.line.calls.size) and review.size == sizes[review.name]
+    expect review.budget == before.budget(review.name)
+    expect review.history == before.history(review.name)
+    Log.line("asked")
+    :headroom(0)
+  })
+
+  expect Log.line.calls.size == 2
+}
+
+test "a report has each line's size, advice and budgets, where there are any" {
+  var budgets = start()
+  expect judge(edit budgets, "b2", [("c", 50), ("b", 2400)]).lines == [
+    ReportLine {
+      name: "b",
+      outcome: :judged(:exceeded),
+      size: 2400,
+      advice: :headroom(48),
+      old_budget: 2040,
+      new_budget: 2040,
+    },
+    ReportLine {
+      name: "a",
+      outcome: :missing,
+      size: none,
+      advice: none,
+      old_budget: 1020,
+      new_budget: 1020,
+    },
+    ReportLine {
+      name: "c",
+      outcome: :set_aside,
+      size: 50,
+      advice: :headroom(1),
+      old_budget: none,
+      new_budget: none,
+    },
+  ]
+}
