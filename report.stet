@@ -1,4 +1,4 @@
-// What a whole build did, for tooling to read.
+// What a whole build did, for tooling to read and for the build's log.
 
 import ./rules { Advice, Budget, Verdict }
 
@@ -20,3 +20,36 @@ pub type Outcome =
   | judged(Verdict)  // Just as if it had been judged alone.
   | set_aside        // It would have passed, but the build failed.
   | missing          // It has a budget and isn't retired, but wasn't measured.
+
+Report is Shown {
+  // The text for a build's log: a heading, and a line for each component. It has no final newline.
+  fn text(self) -> Text {
+    heading = "{@build}: {if @passed { "passed" } else { "failed" }}"
+    ([heading] + @lines.map(line => line.text())).join("\n")
+  }
+}
+
+fn ReportLine.text(self) -> Text {
+  var text = "{@name}: {@outcome.text()}"
+  size = @size else return text
+  text.add(", size {size}, {@budget_text()}")
+  if @outcome == :judged(:exceeded) and @new_budget is some(budget) {
+    text.add(", {size - budget} over")
+  }
+
+  if @advice is some(:suspicious(why)) { text.add(" ({why})") }
+  text
+}
+
+fn ReportLine.budget_text(self) -> Text {
+  now = @new_budget else return "no budget"
+  if @old_budget is some(was) and was != now { "budget {was} -> {now}" } else { "budget {now}" }
+}
+
+fn Outcome.text(self) -> Text {
+  match self {
+    :judged(verdict) => verdict.name
+    :set_aside => "set aside"
+    :missing => "missing"
+  }
+}

@@ -140,6 +140,9 @@ const started = `{"evaluated":{"build":"b1","size":1000,"advice":{"headroom":20}
 
 const allowed = `{"exception_recorded":{"person":"Ann","reason":"maps","limit":1100}}`
 
+const tightened = `{"evaluated":{"build":"b2","size":400,"advice":{"headroom":8},`
+  + `"verdict":"tightened","old_budget":1020,"new_budget":408}}`
+
 const retired = `{"retired":{"person":"Ann","reason":"merged"}}`
 
 test "a retirement is saved, and still closes the exception when it's loaded" {
@@ -186,4 +189,18 @@ test "a set-aside entry that the rules wouldn't have made is refused" {
   )
 
   expect Budgets.from_json(source) fails LoadError.breaks_rules("web", index)
+}
+
+test "a file from before whole builds loads as it did, and can have one and a retirement" {
+  var budgets = Budgets.from_json(file_of([started, allowed, tightened]))
+  expect budgets.budget("web") == 408 and budgets.open_exception("web")?.limit == 488
+  expect not budgets.is_retired("web")
+  expect budgets.evaluate_build("b3", Map.of_pairs([("web", 488)])).text()
+    == "b3: passed\nweb: raised, size 488, budget 408 -> 488"
+
+  budgets.retire("web", Retirement { person: "Ann", reason: "merged" })
+  saved = budgets.to_json()
+  expect Budgets.from_json(saved) == budgets
+  (histories, _) = saved.cut_last(']')
+  expect Budgets.from_json("{histories},{retired}]}}") fails :breaks_rules("web", 5)
 }

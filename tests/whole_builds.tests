@@ -1,6 +1,8 @@
 // Whole builds, as a user sees them.
 
-import ratchet { Budgets, Exception, Outcome, Report, ReportLine, Retirement, SetAside }
+import ratchet {
+  Budgets, Exception, Outcome, Report, ReportLine, Retirement, SetAside, default_policy,
+}
 import system { FakeLog }
 
 fn judge(edit budgets: Budgets, build: Str, take sizes: List<(Text, Size)>) -> Report {
@@ -31,6 +33,12 @@ test "a build that passes does what judging each component in turn does" {
   expect report.passed
   expect outcomes(report)
     == [("b", :judged(:held)), ("a", :judged(:tightened)), ("c", :judged(:started))]
+  expect report.text() == """
+    b2: passed
+    b: held, size 2010, budget 2040
+    a: tightened, size 800, budget 1020 -> 816
+    c: started, size 50, budget 51
+    """
 
   var alone = Budgets.new()
   for (name, size) in [("a", 1000), ("b", 2000)] { _ = alone.evaluate(name, "b1", size) }
@@ -43,6 +51,12 @@ test "a commit that moves code and fails doesn't fail its revert" {
   report = judge(edit budgets, "b2", [("a", 600), ("b", 2400), ("c", 50)])
   expect not report.passed and budgets.names() == ["a", "b"]
   expect outcomes(report) == [("b", :judged(:exceeded)), ("a", :set_aside), ("c", :set_aside)]
+  expect report.text() == """
+    b2: failed
+    b: exceeded, size 2400, budget 2040, 360 over
+    a: set aside, size 600, budget 1020
+    c: set aside, size 50, no budget
+    """
 
   budgets = reloaded(budgets)
   revert = judge(edit budgets, "b3", [("a", 1000), ("b", 2000)])
@@ -65,6 +79,7 @@ test "a build that fails neither uses an exception nor lowers its limit" {
     report = judge(edit budgets, "b2", [("a", size), ("b", 2101)])
     expect not report.passed
     expect outcomes(report) == [("b", :judged(:exceeded)), ("a", :set_aside)]
+    expect report.text().lines()[1] == "b: exceeded, size 2101, budget 2040, 61 over"
   }
 
   expect budgets.budget("a") == 1020 and budgets.open_exception("a") == up_to("Ann", 1600)
@@ -73,6 +88,11 @@ test "a build that fails neither uses an exception nor lowers its limit" {
   report = judge(edit budgets, "b4", [("a", 1500), ("b", 2100)])
   expect report.passed and budgets.budget("a") == 1530 and budgets.budget("b") == 2100
   expect budgets.open_exception("a") is none and budgets.open_exception("b") is none
+  expect report.text() == """
+    b4: passed
+    a: raised, size 1500, budget 1020 -> 1530
+    b: raised, size 2100, budget 2040 -> 2100
+    """
 }
 
 test "a component that isn't measured fails the build until it's retired" {
@@ -80,6 +100,12 @@ test "a component that isn't measured fails the build until it's retired" {
   report = judge(edit budgets, "b2", [("a", 900), ("d", 5000)])
   expect not report.passed and budgets.history("b").size == 1
   expect outcomes(report) == [("b", :missing), ("a", :set_aside), ("d", :set_aside)]
+  expect report.text() == """
+    b2: failed
+    b: missing
+    a: set aside, size 900, budget 1020
+    d: set aside, size 5000, no budget
+    """
 
   budgets.retire("b", merged)
   again = judge(edit budgets, "b3", [("a", 900), ("d", 5000)])
@@ -95,7 +121,8 @@ test "a component that isn't measured fails the build until it's retired" {
 
 test "on new budgets, a build with no sizes passes" {
   var budgets = Budgets.new()
-  expect judge(edit budgets, "b1", []) == Report { build: "b1", passed: true, lines: [] }
+  report = judge(edit budgets, "b1", [])
+  expect report == Report { build: "b1", passed: true, lines: [] } and "{report}" == "b1: passed"
 }
 
 test "a retired component comes back only in a build that passes" {
@@ -105,6 +132,7 @@ test "a retired component comes back only in a build that passes" {
   budgets = reloaded(budgets)
   larger = judge(edit budgets, "b2", [("a", 1000), ("b", 2500)])
   expect not larger.passed and outcomes(larger) == [("b", :judged(:exceeded)), ("a", :set_aside)]
+  expect larger.text().lines()[1] == "b: exceeded, size 2500, budget 2040, 460 over"
   smaller = judge(edit budgets, "b3", [("a", 1021), ("b", 1500)])
   expect not smaller.passed and outcomes(smaller) == [("a", :judged(:exceeded)), ("b", :set_aside)]
   expect budgets.is_retired("b") and judge(edit budgets, "b4", [("a", 1000)]).passed
@@ -172,4 +200,38 @@ test "a report has each line's size, advice and budgets, where there are any" {
       new_budget: none,
     },
   ]
+}
+
+test "a size that's flagged passes, and doesn't hold back another's savings" {
+  var budgets = start()
+  report = budgets.evaluate_build("b2", Map.of_pairs([("a", 10), ("b", 1000)]), review => {
+    if review.name == "a" { :suspicious("too small") } else { default_policy(review) }
+  })
+
+  expect report.text() == """
+    b2: passed
+    a: flagged, size 10, budget 1020 (too small)
+    b: tightened, size 1000, budget 2040 -> 1020
+    """
+}
+
+test "a size that's in doubt ends its line with the reason, whatever its outcome" {
+  var budgets = start()
+  sizes = Map<Text, Size>.of_pairs([("a", 10), ("b", 2050), ("c", 50)])
+  failed = budgets.evaluate_build("b2", sizes, _ => :suspicious("odd"))
+  expect failed.text() == """
+    b2: failed
+    b: exceeded, size 2050, budget 2040, 10 over (odd)
+    a: set aside, size 10, budget 1020 (odd)
+    c: set aside, size 50, no budget (odd)
+    """
+
+  budgets.record_exception("b", up_to("Bo", 2100))
+  passed = budgets.evaluate_build("b3", sizes, _ => :suspicious("odd"))
+  expect passed.text() == """
+    b3: passed
+    a: flagged, size 10, budget 1020 (odd)
+    b: raised, size 2050, budget 2040 -> 2050 (odd)
+    c: started, size 50, budget 50 (odd)
+    """
 }
