@@ -7,12 +7,15 @@ import ratchet { Advice, Budgets, Exception, Retirement, Withdrawal }
 type Name = web | cli
 type Small = Int where 0 <= it <= 12
 
+data Measured { size: Small, headroom: Small? }  // A size that's in doubt has no headroom.
+
 type Step =
   | build(Name, size: Small, headroom: Small)
   | doubted_build(Name, size: Small)
   | allow(Name, limit: Small)
   | withdraw(Name)
   | retire(Name)
+  | whole_build(Map<Name, Measured>)
   | save_and_load
 
 data Model {
@@ -65,6 +68,48 @@ fn Model.retire(edit self) -> Bool {
   true
 }
 
+// Returns whether the build passes, and the names on its report, in order.
+fn model_whole_build(
+  edit models: [Model; 2],
+  known: [Name],
+  sizes: Map<Name, Measured>,
+) -> (Bool, List<Name>) {
+  var tried = copy models, exceeded = List<Name>(), rest = List<Name>()
+  for name, measured in sizes {
+    fits = tried[Int(name)].build(measured.size, measured.headroom.map(bytes => Int(bytes)))
+    if fits { rest.push(name) } else { exceeded.push(name) }
+  }
+
+  missing = known.filter(name => not models[Int(name)].is_retired and not sizes.has(name))
+  passes = exceeded.is_empty() and missing.is_empty()
+  if passes {
+    models = tried
+  } else {
+    for name in known.filter(name => sizes.has(name)) { models[Int(name)].entries += 1 }
+  }
+
+  (passes, exceeded + missing + rest)
+}
+
+fn whole_build(edit budgets: Budgets, sizes: Map<Name, Measured>) -> (Bool, List<Name>) {
+  before = copy budgets
+  given = Map<Text, Size>.of(sizes.keys(), name => (name.name, sizes[name].size))
+  report = budgets.evaluate_build("b", given, review => {
+    if sizes[name_of(review.name)].headroom is some(bytes) { return :headroom(bytes) }
+    :suspicious("odd")
+  })
+
+  for line in report.lines {
+    expect line.size == given.get(line.name)
+    expect line.old_budget == before.budget(line.name)
+    expect line.new_budget == budgets.budget(line.name)
+  }
+
+  (report.passed, report.lines.map(line => name_of(line.name)))
+}
+
+fn name_of(text: Str) -> Name { Name.from_name(text) else panic("no step has this name") }
+
 fn allow(edit budgets: Budgets, name: Name, limit: Size) -> Bool {
   exception = Exception { person: "Ann", reason: "maps", limit }
   budgets.record_exception(name.name, exception) catch _ { return false }
@@ -103,6 +148,10 @@ fn expect_agreement(edit budgets: Budgets, edit models: [Model; 2], steps: [Step
         expect allow(edit budgets, name, limit) == models[Int(name)].allow(limit)
       :withdraw(name) => expect withdraw(edit budgets, name) == models[Int(name)].withdraw()
       :retire(name) => expect retire(edit budgets, name) == models[Int(name)].retire()
+      :whole_build(sizes) => {
+        expected = model_whole_build(edit models, before.names().map(name_of), sizes)
+        expect whole_build(edit budgets, sizes) == expected
+      }
       :save_and_load => budgets = Budgets.from_json(budgets.to_json())
     }
 
@@ -111,6 +160,7 @@ fn expect_agreement(edit budgets: Budgets, edit models: [Model; 2], steps: [Step
       history = budgets.history(name.name)
       earlier = before.history(name.name)
       expect budgets.budget(name.name) == model.budget
+      expect budgets.names().has(name.name) == (model.budget is not none)
       expect budgets.open_exception(name.name)?.limit == model.limit
       expect budgets.is_retired(name.name) == model.is_retired
       expect history.size == model.entries and history[..earlier.size] == earlier
@@ -120,7 +170,7 @@ fn expect_agreement(edit budgets: Budgets, edit models: [Model; 2], steps: [Step
 
 test "any steps agree with the model, and only add to the history" (steps: List<Step>) {
   var budgets = Budgets.new(), models = [Model {}, Model {}]
-  expect_agreement(edit budgets, edit models, steps)
+  expect_agreement(edit budgets, edit models, steps + [:save_and_load])
 }
 
 // Takes a build's step, and returns its entry as an old file has it.
@@ -157,7 +207,8 @@ fn old_file(edit models: [Model; 2], steps: [Step]) -> Text {
         if not models[Int(name)].withdraw() { continue }
         (name, `{"exception_withdrawn":{"person":"Bo","reason":"dropped"}}`)
       }
-      :retire(_) | :save_and_load => continue  // Nothing could be retired then.
+      :retire(_) | :whole_build(_) => continue  // The package didn't have these then.
+      :save_and_load => continue
     }
 
     histories.get_or_insert(name, []).push(entry)

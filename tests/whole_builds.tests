@@ -235,3 +235,10 @@ test "a size that's in doubt ends its line with the reason, whatever its outcome
     c: started, size 50, budget 50 (odd)
     """
 }
+
+test "the missing are in the order of their first builds, and the others in the order given" {
+  var budgets = Budgets.new()
+  for name in ["z", "y", "x", "a", "b", "c"] { _ = budgets.evaluate(name, "b1", 100) }
+  report = judge(edit budgets, "b2", [("c", 1), ("b", 200), ("new", 1), ("y", 1), ("x", 300)])
+  expect report.lines.map(line => line.name) == ["b", "x", "z", "a", "c", "new", "y"]
+}
