@@ -57,26 +57,23 @@ A policy is a `readonly fn`. It may log or read a file, but one that edits the h
 The package does no I/O. Create the file once, with `io.save_new(file, Budgets.new().to_json())`. Then make every change to it inside `io.update`, exceptions included, so that two jobs can't overwrite each other's entries. Treat a missing file as an error, since starting afresh would forget every budget.
 
     import io
-    import tools/ratchet { Budgets }
+    import tools/ratchet { Budgets, Report }
 
     data MissingBudgets {}
 
-    fn check_build(file: Path, build: Str, sizes: Map<Text, Size>) -> Bool {
-      var all_passed = false
+    fn check_build(file: Path, build: Str, sizes: Map<Text, Size>) -> Report {
+      var report: Report? = none
       io.update(file, saved => {
+        // This closure runs again if something else changes the file meanwhile.
         var budgets = Budgets.from_json(saved else fail MissingBudgets {})
-        all_passed = true  // This closure runs again if something else changes the file meanwhile.
-        for name, size in sizes {
-          if not budgets.evaluate(name, build, size).passed() { all_passed = false }
-        }
-
+        report = budgets.evaluate_build(build, sizes)
         budgets.to_json().into_bytes()
       })
 
-      all_passed
+      report else panic("an update that succeeds has run its closure")
     }
 
-Jobs on one machine take turns, even if they reach the file by a symbolic link. Jobs on several machines need a lock or a transaction of your own.
+Print the report's `text()`, and fail the job unless it `passed`. Jobs on one machine take turns, even if they reach the file by a symbolic link. Jobs on several machines need a lock or a transaction of your own.
 
 Builds count in the order that they're evaluated, so an older commit that's evaluated late can tighten a budget that a newer one needs. To try such a commit, or a branch that may never be merged, evaluate it and don't save.
 

@@ -2,7 +2,7 @@
 
 import file_details
 import io
-import ratchet { Budgets }
+import ratchet { Budgets, Report }
 import sim
 import system { FakeDisk }
 import tasks
@@ -11,23 +11,20 @@ with Fs, Disk, FileInfo, FileControl = FakeDisk.new()
 
 data MissingBudgets {}
 
-fn check_build(file: Path, build: Str, sizes: Map<Text, Size>) -> Bool {
-  var all_passed = false
+fn check_build(file: Path, build: Str, sizes: Map<Text, Size>) -> Report {
+  var report: Report? = none
   io.update(file, saved => {
+    // This closure runs again if something else changes the file meanwhile.
     var budgets = Budgets.from_json(saved else fail MissingBudgets {})
-    all_passed = true  // This closure runs again if something else changes the file meanwhile.
-    for name, size in sizes {
-      if not budgets.evaluate(name, build, size).passed() { all_passed = false }
-    }
-
+    report = budgets.evaluate_build(build, sizes)
     budgets.to_json().into_bytes()
   })
 
-  all_passed
+  report else panic("an update that succeeds has run its closure")
 }
 
 fn check_web(folder: Path, size: Size) -> Bool {
-  check_build("{folder}/budgets.json", "b{size}", Map.of_pairs([("web", size)]))
+  check_build("{folder}/budgets.json", "b{size}", Map.of_pairs([("web", size)])).passed
 }
 
 fn built_sizes(budgets: Budgets) -> List<Size> {
@@ -63,6 +60,21 @@ test "jobs in their own folders, which link to one file, lose no entry and no sa
   }
 
   expect_nothing_lost(folders)
+}
+
+test "a job that fails holds back only its own savings, whichever job comes first" {
+  io.save_new("budgets.json", Budgets.new().to_json())
+  jobs: List<(Size, Size)> = [(1000, 2000), (600, 2400), (1000, 1500)]
+  builds = jobs.map(((web, cli)) => Map<Text, Size>.of_pairs([("web", web), ("cli", cli)]))
+  expect check_build("budgets.json", "b1", builds[0]).passed
+  passed = simulate(only: [], () => {
+    tasks.map(builds[1..], sizes => check_build("budgets.json", "b2", sizes).passed)
+  })
+
+  budgets = Budgets.from_json(io.read("budgets.json"))
+  expect passed == [false, true]
+  expect budgets.budget("web") == 1020 and budgets.budget("cli") == 1530
+  expect budgets.history("web").size == 3 and budgets.history("cli").size == 3
 }
 
 test "a missing file is an error, and not a fresh start" {
