@@ -11,8 +11,9 @@ fn judge_rounds(edit budgets: Budgets, rounds: Size) {
   passing = Map<Text, Size>.of_pairs([("a", 1000), ("b", 2000)])
   exceeding = Map<Text, Size>.of_pairs([("a", 600), ("b", 2400)])
   partial = Map<Text, Size>.of_pairs([("a", 600)])
+  builds = [passing, exceeding, partial]
   for _ in 0..rounds {
-    verdicts = [passing, exceeding, partial].map(sizes => budgets.evaluate_build("b", sizes).passed)
+    verdicts = builds.map(sizes => budgets.evaluate_build("b", sizes).passed)
     if verdicts != [true, false, false] { fail Wrong { what: "a build's verdict" } }
   }
 }
