@@ -69,6 +69,7 @@ pub type Component {
   claim @budget == budget_after(@history)
   claim @exception == exception_after(@history, @old_entries)
   claim @is_retired == is_retired_after(@history)
+  claim (@budget is none) == @history.is_empty()
   claim if @exception is some(open) { not open.person.is_blank() and not open.reason.is_blank() }
   claim if @exception is some(open) { @budget is some(budget) and budget < open.limit }
   claim is_lawful(@history, @old_entries)
@@ -111,7 +112,7 @@ pub fn Component.would_exceed(self, size: Size, advice: Advice) -> Bool {
 }
 
 pub fn Component.set_aside(edit self, take aside: SetAside) {
-  require @can_set_aside(aside)
+  require @can_set_aside(aside) and not @is_next_entry_old()
 
   @history.push(:set_aside(aside))
 }
@@ -139,6 +140,8 @@ pub fn Component.withdraw_exception(edit self, take withdrawal: Withdrawal) fail
 }
 
 pub fn Component.retire(edit self, take retirement: Retirement) fails Refusal {
+  require not @is_next_entry_old()
+
   if @budget is none { fail :unknown_component }
   check_not_blank(retirement.person, retirement.reason)
   if @is_retired { fail :already_retired }

@@ -3,6 +3,7 @@
 import ./component { Component, SetAside }
 import ./report { Report, ReportLine }
 import ./rules { Advice }
+import ./saved { are_all_built }
 
 // A component's size, and what the policy said about it.
 pub data Measurement { size: Size, advice: Advice }
@@ -12,12 +13,48 @@ pub fn judge(
   build: Str,
   measured: Map<Text, Measurement>,
 ) -> Report {
+  proved require are_all_built(components)
+
+  claim are_all_built(components)
+  claim result.build == build
+  claim result.passed
+    == ((every name, found in old components { found.is_retired or measured.has(name) })
+      and every name, measurement in measured {
+        fits((old components).get(name), measurement.size)
+      })
+
+  claim every name, measurement in measured {
+    was_measured(
+      (old components).get(name),
+      components.get(name),
+      build,
+      measurement,
+      result.passed,
+    )
+  }
+
+  claim every name: Text {
+    measured.has(name) or identical(components.get(name), (old components).get(name))
+  }
+
+  claim if not result.passed { components.keys() == (old components).keys() }
+
   missing = missing_lines(components, measured)
   passed = missing.is_empty()
     and not measured.any((name, measurement) => exceeds(components, name, measurement))
 
   var lines = List<ReportLine>()
   for name, measurement in measured {
+    invariant are_all_built(components)
+    invariant passed or components.keys() == (old components).keys()
+    invariant every other: Text {
+      if measured.get(other) is some(done) and not _rest.has(other) {
+        was_measured((old components).get(other), components.get(other), build, done, passed)
+      } else {
+        identical(components.get(other), (old components).get(other))
+      }
+    }
+
     if passed or exceeds(components, name, measurement) {
       lines.push(evaluate(edit components, name, build, measurement))
     } else {
@@ -77,8 +114,64 @@ fn set_aside(
   build: Str,
   measurement: Measurement,
 ) -> ReportLine {
+  proved require are_all_built(components) and not exceeds(components, name, measurement)
+
   Measurement { size, advice } = measurement
   if edit components.get(name) is some(found) { found.set_aside(SetAside { build, size, advice }) }
   budget = components.get(name)?.budget
   ReportLine { name, outcome: :set_aside, size, advice, old_budget: budget, new_budget: budget }
+}
+
+// Whether a size would pass if it were judged alone. This doesn't call `decide`.
+pub spec fn fits(component: Component?, size: Size) -> Bool {
+  found = component else return true
+  budget = found.budget else return true
+  size <= budget or found.exception is some(open) and size <= open.limit
+}
+
+// Whether a measured component has just the one new entry that's due, and what follows from it.
+spec fn was_measured(
+  before: Component?,
+  after: Component?,
+  build: Str,
+  measurement: Measurement,
+  passed: Bool,
+) -> Bool {
+  Measurement { size, advice } = measurement
+  now = after else return before is none and not passed
+  entry = now.history.last() else return false
+  is_right_entry = if passed or not fits(before, size) {
+    decision = rules.decide(before?.budget, before?.exception?.limit, size, advice)
+    entry is :evaluated(made)
+      and made.build == build
+      and made.size == size
+      and made.advice == advice
+      and made.verdict == decision.verdict
+      and made.old_budget == before?.budget
+      and made.new_budget == decision.budget
+      and now.budget == decision.budget
+  } else {
+    entry is :set_aside(made)
+      and made.build == build
+      and made.size == size
+      and made.advice == advice
+  }
+
+  was = before
+    else return is_right_entry
+      and passed
+      and now.history.size == 1
+      and now.old_entries == 0
+      and not now.is_retired
+
+  is_right_entry
+    and now.history == was.history + [entry]
+    and now.old_entries == was.old_entries
+    and if passed {
+      not now.is_retired
+    } else {
+      now.budget == was.budget
+        and now.exception == was.exception
+        and now.is_retired == was.is_retired
+    }
 }
