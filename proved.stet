@@ -1,7 +1,7 @@
 // Laws about several calls. This file is only here for its proofs, and users can't import it.
 
 import json
-import ./ratchet { Advice, Budgets, LoadError, Review }
+import ./ratchet { Advice, Budgets, LoadError, Retirement, Review }
 
 // A build of any component, with anything that a policy might say about it. If there's no advice,
 // the policy fails. It may start by loading what the build before it saved.
@@ -20,6 +20,7 @@ pub fn largest_that_passes(edit budgets: Budgets, name: Str, builds: [Build]) ->
   claim if not builds.any(build => build.reloads) { succeeds }
   claim if succeeds { result <= ceiling(old budgets, name) }
   claim ceiling(budgets, name) <= ceiling(old budgets, name)
+  claim budgets.budget(name) is not none
 
   // Nor does a build go unrecorded.
   claim if succeeds {
@@ -84,6 +85,25 @@ spec fn allowance(budgets: Budgets, name: Str) -> Int {
   ceiling(budgets, name) - (budgets.budget(name) else 0)
 }
 
+// Retiring is no way around a budget. Whatever builds follow, and even if an exception was open
+// beforehand, a component comes back with no more than the budget that it had.
+pub fn retire_and_build(
+  edit budgets: Budgets,
+  name: Str,
+  retirement: Retirement,
+  builds: [Build],
+) -> Size {
+  claim if succeeds {
+    (old budgets).budget(name) is some(was)
+      and budgets.budget(name) is some(now)
+      and now <= was
+      and result <= was
+  }
+
+  budgets.retire(name, retirement)
+  largest_that_passes(edit budgets, name, builds)
+}
+
 // Running a build twice in a row never changes whether it passes, even under another policy.
 pub fn rerun_agrees(edit budgets: Budgets, name: Str, size: Size, advice: [Advice; 2]) -> Bool {
   claim result
@@ -137,6 +157,7 @@ pub fn reloaded(budgets: Budgets) -> Budgets fails LoadError {
       result.history(name) == budgets.history(name)
         and result.budget(name) == budgets.budget(name)
         and result.open_exception(name) == budgets.open_exception(name)
+        and result.is_retired(name) == budgets.is_retired(name)
     }
   }
 

@@ -45,9 +45,13 @@ pub type Budgets { components: Map<Text, Component> }
     every name: Text { rises_only_by_exception(name, old self, self) }
   }
 
+  claim every pub method {
+    every name: Text { retirement_is_explained(name, old self, self) }
+  }
+
 pub fn Budgets.new() -> Budgets {
   claim every name: Text {
-    result.budget(name) is none and result.history(name).is_empty()
+    result.budget(name) is none and result.history(name).is_empty() and not result.is_retired(name)
   }
 
   Budgets { components: Map() }
@@ -115,6 +119,10 @@ pub fn Budgets.evaluate<E>(
   }
 
   claim if succeeds { result.passed() == (size <= result.new_budget) }
+  claim if succeeds {
+    @is_retired(name) == ((old self).is_retired(name) and not result.passed())
+  }
+
   claim if succeeds and before is some(budget) {
     if size <= budget { result.new_budget <= budget } else { result.new_budget >= budget }
   }
@@ -246,6 +254,22 @@ pub fn Budgets.withdraw_exception(edit self, name: Str, withdrawal: Withdrawal) 
 // Lets whole builds leave a component out, and closes its open exception. It keeps its budget, so
 // if it's measured again, it's judged against that, and comes back when it passes.
 pub fn Budgets.retire(edit self, name: Str, retirement: Retirement) fails Refusal {
+  claim succeeds
+    == ((old self).budget(name) is not none
+      and not (old self).is_retired(name)
+      and not retirement.person.is_blank()
+      and not retirement.reason.is_blank())
+
+  claim if succeeds {
+    @is_retired(name)
+      and @open_exception(name) is none
+      and @history(name) == (old self).history(name) + [:retired(retirement)]
+  }
+
+  claim @budget(name) == (old self).budget(name) and @names() == (old self).names()
+  claim if fails { identical(self, old self) }
+  claim changes_only(name, old self, self)
+
   edit found = @components.get(name) else fail :unknown_component
   found.retire(retirement)
 }
@@ -261,6 +285,14 @@ spec fn rises_only_by_exception(name: Str, before: Budgets, after: Budgets) -> B
     and component.was_recorded(before.history(name), exception)
     and not exception.person.is_blank()
     and not exception.reason.is_blank()
+}
+
+// A component is only retired by a new entry that says so, and only comes back by one that passed.
+spec fn retirement_is_explained(name: Str, before: Budgets, after: Budgets) -> Bool {
+  if after.is_retired(name) == before.is_retired(name) { return true }
+  if after.history(name).size != before.history(name).size + 1 { return false }
+  if after.is_retired(name) { return after.history(name).last() is some(:retired(_)) }
+  after.history(name).last() is some(:evaluated(build)) and build.size <= build.new_budget
 }
 
 // A build that's in doubt gets no headroom.
