@@ -1,7 +1,7 @@
 // Laws about several calls. This file is only here for its proofs, and users can't import it.
 
 import json
-import ./ratchet { Advice, Budgets, LoadError, Retirement, Review }
+import ./ratchet { Advice, Budgets, LoadError, Report, Retirement, Review }
 
 // A build of any component, with anything that a policy might say about it. If there's no advice,
 // the policy fails. It may start by loading what the build before it saved.
@@ -140,6 +140,32 @@ pub fn ask_once(edit budgets: Budgets, build: Build) {
   claim Build.advise.calls.size == 1
 
   _ = budgets.evaluate(build.name, build.label, build.size, _ => build.advise())
+}
+
+// The same goes for a whole build. The policy is asked about each size in order, even if the build
+// is bound to fail, and is shown the component as it was before the build. This policy may give any
+// answer, and fails for a name that it has none for.
+pub fn ask_about_each(
+  edit budgets: Budgets,
+  label: Str,
+  sizes: Map<Text, Size>,
+  answers: Map<Text, Advice>,
+) -> Report {
+  claim succeeds == every name, _ in sizes { answers.has(name) }
+  claim if succeeds { answer.calls.size == sizes.size }
+  claim before answer(_, review) {
+    answer.calls.size < sizes.size
+      and review.name == sizes.keys()[answer.calls.size]
+      and sizes.get(review.name) == review.size
+      and review.budget == (old budgets).budget(review.name)
+      and review.history == (old budgets).history(review.name)
+  }
+
+  budgets.evaluate_build(label, sizes, review => answer(answers, review))
+}
+
+fn answer(answers: Map<Text, Advice>, review: Review) -> Advice {
+  answers.get(review.name) else fail PolicyFailed {}
 }
 
 // A caller who passes no policy gets a headroom of 2%, rounded up, and no flag.

@@ -185,8 +185,57 @@ pub fn Budgets.evaluate_build<E>(
   sizes: Map<Text, Size>,
   policy: readonly fn(Review) -> Advice fails E = default_policy,
 ) -> Report fails E {
+  spec before = old self
+
+  claim if fails { identical(self, before) }
+  claim if succeeds {
+    result.passed
+      == ((every name: Text { not is_missing(name, before, sizes) })
+        and every name, size in sizes { would_pass(name, before, size) })
+  }
+
+  // A build that fails changes nothing but histories.
+  claim if succeeds and not result.passed {
+    @names() == before.names() and every name: Text {
+      @budget(name) == before.budget(name)
+        and @open_exception(name) == before.open_exception(name)
+        and @is_retired(name) == before.is_retired(name)
+    }
+  }
+
+  // One that passes has let nothing slip by.
+  claim if succeeds and result.passed {
+    (every name in @names() {
+      sizes.has(name) or @is_retired(name) and before.is_retired(name)
+    })
+      and every name, size in sizes {
+        @budget(name) is some(budget) and size <= budget and not @is_retired(name)
+      }
+  }
+
+  claim every name: Text {
+    sizes.has(name) or identical(@components.get(name), before.components.get(name))
+  }
+
+  // Each size is on record, unless it's set aside and its name is unknown.
+  claim if succeeds {
+    every name, size in sizes {
+      if result.passed or before.budget(name) is not none {
+        @history(name).size == before.history(name).size + 1
+          and @history(name).last() is some(entry)
+          and records(entry, build, size, not result.passed and would_pass(name, before, size))
+      } else {
+        @history(name).is_empty()
+      }
+    }
+  }
+
   var measured = Map<Text, Measurement>()
   for name, size in sizes {
+    invariant every other: Text {
+      measured.get(other)?.size == if _rest.has(other) { none } else { sizes.get(other) }
+    }
+
     measured[name] = Measurement { size, advice: @ask(name, size, policy) }
   }
 
@@ -293,6 +342,23 @@ spec fn retirement_is_explained(name: Str, before: Budgets, after: Budgets) -> B
   if after.history(name).size != before.history(name).size + 1 { return false }
   if after.is_retired(name) { return after.history(name).last() is some(:retired(_)) }
   after.history(name).last() is some(:evaluated(build)) and build.size <= build.new_budget
+}
+
+spec fn is_missing(name: Str, budgets: Budgets, sizes: Map<Text, Size>) -> Bool {
+  budgets.budget(name) is not none and not budgets.is_retired(name) and not sizes.has(name)
+}
+
+spec fn would_pass(name: Str, budgets: Budgets, size: Size) -> Bool {
+  budget = budgets.budget(name) else return true
+  size <= max(budget, budgets.open_exception(name)?.limit else 0)
+}
+
+spec fn records(entry: Entry, build: Str, size: Size, is_set_aside: Bool) -> Bool {
+  if is_set_aside {
+    return entry is :set_aside(made) and made.build == build and made.size == size
+  }
+
+  entry is :evaluated(made) and made.build == build and made.size == size
 }
 
 // A build that's in doubt gets no headroom.
