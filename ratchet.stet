@@ -239,6 +239,12 @@ pub fn Budgets.evaluate_build<E>(
     measured[name] = Measurement { size, advice: @ask(name, size, policy) }
   }
 
+  prove every name, size in sizes {
+    measured.has(name)
+      and would_pass(name, before, size)
+        == whole_build.fits(@components.get(name), measured[name].size)
+  }
+
   whole_build.judge(edit @components, build, measured)
 }
 

@@ -1,7 +1,7 @@
 // Judges all of a build's sizes together, so that a build that fails moves no budget.
 
 import ./component { Component, SetAside }
-import ./report { Report, ReportLine }
+import ./report { Outcome, Report, ReportLine }
 import ./rules { Advice }
 import ./saved { are_all_built }
 
@@ -13,57 +13,73 @@ pub fn judge(
   build: Str,
   measured: Map<Text, Measurement>,
 ) -> Report {
+  spec before = old components
+  spec given = measured.keys()
+
   proved require are_all_built(components)
 
   claim are_all_built(components)
   claim result.build == build
   claim result.passed
-    == ((every name, found in old components { found.is_retired or measured.has(name) })
-      and every name, measurement in measured {
-        fits((old components).get(name), measurement.size)
-      })
+    == ((every name, found in before { found.is_retired or measured.has(name) })
+      and every name, measurement in measured { fits(before.get(name), measurement.size) })
 
   claim every name, measurement in measured {
-    was_measured(
-      (old components).get(name),
-      components.get(name),
-      build,
-      measurement,
-      result.passed,
-    )
+    was_measured(before.get(name), components.get(name), build, measurement, result.passed)
   }
 
   claim every name: Text {
-    measured.has(name) or identical(components.get(name), (old components).get(name))
+    measured.has(name) or identical(components.get(name), before.get(name))
   }
 
-  claim if not result.passed { components.keys() == (old components).keys() }
+  claim components.keys()
+    == before.keys() + given.filter(name => result.passed and not before.has(name))
+
+  // The report has a true line for each component that's measured or missing, in its proper place.
+  claim every line in result.lines {
+    is_true(line, before.get(line.name), components.get(line.name), measured.get(line.name))
+  }
+
+  claim names_of(result.lines)
+    == given.filter(name => not fits(before.get(name), measured[name].size))
+      + before.keys().filter(name => not before[name].is_retired and not measured.has(name))
+      + given.filter(name => fits(before.get(name), measured[name].size))
 
   missing = missing_lines(components, measured)
   passed = missing.is_empty()
     and not measured.any((name, measurement) => exceeds(components, name, measurement))
 
-  var lines = List<ReportLine>()
+  var exceeded = List<ReportLine>(), rest = List<ReportLine>()
+  spec var count = 0
   for name, measurement in measured {
     invariant are_all_built(components)
-    invariant passed or components.keys() == (old components).keys()
+    invariant count + _rest.size() == measured.size
+    invariant components.keys()
+      == before.keys() + given[..count].filter(done => passed and not before.has(done))
+    invariant names_of(exceeded)
+      == given[..count].filter(done => not fits(before.get(done), measured[done].size))
+    invariant names_of(rest)
+      == given[..count].filter(done => fits(before.get(done), measured[done].size))
+    invariant every made in exceeded + rest {
+      measured.has(made.name)
+        and not _rest.has(made.name)
+        and is_true(made, before.get(made.name), components.get(made.name), measured.get(made.name))
+    }
+
     invariant every other: Text {
       if measured.get(other) is some(done) and not _rest.has(other) {
-        was_measured((old components).get(other), components.get(other), build, done, passed)
+        was_measured(before.get(other), components.get(other), build, done, passed)
       } else {
-        identical(components.get(other), (old components).get(other))
+        identical(components.get(other), before.get(other))
       }
     }
 
-    if passed or exceeds(components, name, measurement) {
-      lines.push(evaluate(edit components, name, build, measurement))
-    } else {
-      lines.push(set_aside(edit components, name, build, measurement))
-    }
+    prove given[..count + 1] == given[..count] + [name]
+    spec count += 1
+    line = judge_one(edit components, name, build, measurement, passed)
+    if line.outcome == :judged(:exceeded) { exceeded.push(line) } else { rest.push(line) }
   }
 
-  exceeded = lines.filter(line => line.outcome == :judged(:exceeded))
-  rest = lines.filter(line => line.outcome != :judged(:exceeded))
   Report { build, passed, lines: exceeded + missing + rest }
 }
 
@@ -71,6 +87,9 @@ fn missing_lines(
   components: Map<Text, Component>,
   measured: Map<Text, Measurement>,
 ) -> List<ReportLine> {
+  claim names_of(result)
+    == components.keys().filter(name => not components[name].is_retired and not measured.has(name))
+
   components.filter_map((name, found) => {
     if found.is_retired or measured.has(name) { return none }
     ReportLine {
@@ -86,6 +105,37 @@ fn missing_lines(
 
 fn exceeds(components: Map<Text, Component>, name: Str, measurement: Measurement) -> Bool {
   components.get(name) is some(found) and found.would_exceed(measurement.size, measurement.advice)
+}
+
+// Deals with one size, once it's known whether the whole build passes.
+fn judge_one(
+  edit components: Map<Text, Component>,
+  name: Str,
+  build: Str,
+  measurement: Measurement,
+  passed: Bool,
+) -> ReportLine {
+  spec before = old components
+
+  proved require are_all_built(components)
+  proved require not passed or fits(components.get(name), measurement.size)
+
+  claim are_all_built(components)
+  claim was_measured(before.get(name), components.get(name), build, measurement, passed)
+  claim every other: Text {
+    other == name or identical(components.get(other), before.get(other))
+  }
+
+  claim components.keys()
+    == if passed and not before.has(name) { before.keys() + [name] } else { before.keys() }
+  claim result.name == name and is_true(result, before.get(name), components.get(name), measurement)
+  claim (result.outcome == :judged(:exceeded)) == not fits(before.get(name), measurement.size)
+
+  if passed or exceeds(components, name, measurement) {
+    evaluate(edit components, name, build, measurement)
+  } else {
+    set_aside(edit components, name, build, measurement)
+  }
 }
 
 fn evaluate(
@@ -121,6 +171,8 @@ fn set_aside(
   budget = components.get(name)?.budget
   ReportLine { name, outcome: :set_aside, size, advice, old_budget: budget, new_budget: budget }
 }
+
+spec fn names_of(lines: [ReportLine]) -> [Text] { lines.map(line => line.name) }
 
 // Whether a size would pass if it were judged alone. This doesn't call `decide`.
 pub spec fn fits(component: Component?, size: Size) -> Bool {
@@ -174,4 +226,26 @@ spec fn was_measured(
         and now.exception == was.exception
         and now.is_retired == was.is_retired
     }
+}
+
+// Whether a line gives its component's measurement, its budgets and the verdict of its new entry.
+spec fn is_true(
+  line: ReportLine,
+  before: Component?,
+  after: Component?,
+  measurement: Measurement?,
+) -> Bool {
+  outcome: Outcome = if measurement is none {
+    :missing
+  } else if after is some(now) and now.history.last() is some(:evaluated(made)) {
+    :judged(made.verdict)
+  } else {
+    :set_aside
+  }
+
+  line.outcome == outcome
+    and line.size == measurement?.size
+    and line.advice == measurement?.advice
+    and line.old_budget == before?.budget
+    and line.new_budget == after?.budget
 }
