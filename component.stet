@@ -255,6 +255,16 @@ spec fn exception_after(history: [Entry], old_entries: Int) -> Exception? {
   }
 }
 
+// Whether `after` is what a new build leaves of the exception that was open before it.
+pub spec fn is_left_by(build: Evaluation, before: Exception?, after: Exception?) -> Bool {
+  was = before else return after is none
+  if build.verdict == :raised { return after is none }
+  after is some(now)
+    and now.person == was.person
+    and now.reason == was.reason
+    and now.limit == was.limit - savings(build)
+}
+
 // How many bytes a build took off its budget.
 spec fn savings(build: Evaluation) -> Int {
   was = build.old_budget else return 0

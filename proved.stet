@@ -143,8 +143,8 @@ pub fn ask_once(edit budgets: Budgets, build: Build) {
 }
 
 // The same goes for a whole build. The policy is asked about each size in order, even if the build
-// is bound to fail, and is shown the component as it was before the build. This policy may give any
-// answer, and fails for a name that it has none for.
+// is bound to fail, and is shown the component as it was before the build. Its answers are the ones
+// that are used. This policy may give any answer, and fails for a name that it has none for.
 pub fn ask_about_each(
   edit budgets: Budgets,
   label: Str,
@@ -152,6 +152,10 @@ pub fn ask_about_each(
   answers: Map<Text, Advice>,
 ) -> Report {
   claim succeeds == every name, _ in sizes { answers.has(name) }
+  claim if succeeds {
+    every line in result.lines { line.size is none or line.advice == answers.get(line.name) }
+  }
+
   claim if succeeds { answer.calls.size == sizes.size }
   claim before answer(_, review) {
     answer.calls.size < sizes.size
@@ -173,6 +177,16 @@ pub fn default_advice(edit budgets: Budgets, name: Str, build: Str, size: Size) 
   claim result is :headroom(bytes) and 0 <= bytes * 50 - size < 50
 
   budgets.evaluate(name, build, size).advice
+}
+
+pub fn default_report(edit budgets: Budgets, label: Str, sizes: Map<Text, Size>) -> Report {
+  claim every line in result.lines {
+    if line.size is some(size) {
+      line.advice is some(:headroom(bytes)) and 0 <= bytes * 50 - size < 50
+    }
+  }
+
+  budgets.evaluate_build(label, sizes)
 }
 
 // Saving and loading loses nothing, however many components and entries there are.

@@ -230,15 +230,7 @@ pub fn Budgets.evaluate_build<E>(
     }
   }
 
-  var measured = Map<Text, Measurement>()
-  for name, size in sizes {
-    invariant every other: Text {
-      measured.get(other)?.size == if _rest.has(other) { none } else { sizes.get(other) }
-    }
-
-    measured[name] = Measurement { size, advice: @ask(name, size, policy) }
-  }
-
+  measured = @ask_about_each(sizes, policy)
   prove every name, size in sizes {
     measured.has(name)
       and would_pass(name, before, size)
@@ -246,6 +238,21 @@ pub fn Budgets.evaluate_build<E>(
   }
 
   whole_build.judge(edit @components, build, measured)
+}
+
+fn Budgets.ask_about_each<E>(
+  self,
+  sizes: Map<Text, Size>,
+  policy: readonly fn(Review) -> Advice fails E,
+) -> Map<Text, Measurement> fails E {
+  claim if succeeds { result.keys() == sizes.keys() }
+  claim if succeeds {
+    every name: Text { result.get(name)?.size == sizes.get(name) }
+  }
+
+  Map.of(sizes.entry_list(), entry => {
+    (entry.key, Measurement { size: entry.value, advice: @ask(entry.key, entry.value, policy) })
+  })
 }
 
 fn Budgets.ask<E>(

@@ -1,6 +1,6 @@
 // Judges all of a build's sizes together, so that a build that fails moves no budget.
 
-import ./component { Component, SetAside }
+import ./component { Component, SetAside, is_left_by }
 import ./report { Outcome, Report, ReportLine }
 import ./rules { Advice }
 import ./saved { are_all_built }
@@ -202,6 +202,7 @@ spec fn was_measured(
       and made.old_budget == before?.budget
       and made.new_budget == decision.budget
       and now.budget == decision.budget
+      and is_left_by(made, before?.exception, now.exception)
   } else {
     entry is :set_aside(made)
       and made.build == build
