@@ -213,6 +213,11 @@ pub fn Budgets.evaluate_build<E>(
       }
   }
 
+  // Savings aren't handed back: an exception that stays open allows as many bytes as it did.
+  claim every name: Text {
+    @open_exception(name) is none or allowance(name, self) == allowance(name, before)
+  }
+
   claim every name: Text {
     sizes.has(name) or identical(@components.get(name), before.components.get(name))
   }
@@ -364,6 +369,11 @@ spec fn is_missing(name: Str, budgets: Budgets, sizes: Map<Text, Size>) -> Bool 
 spec fn would_pass(name: Str, budgets: Budgets, size: Size) -> Bool {
   budget = budgets.budget(name) else return true
   size <= max(budget, budgets.open_exception(name)?.limit else 0)
+}
+
+spec fn allowance(name: Str, budgets: Budgets) -> Int {
+  open = budgets.open_exception(name) else return 0
+  open.limit - (budgets.budget(name) else 0)
 }
 
 spec fn records(entry: Entry, build: Str, size: Size, is_set_aside: Bool) -> Bool {
