@@ -19,10 +19,12 @@ demo/main.stet is a whole program to start from.
 
 | Call | What it does |
 |-|-|
-| `evaluate(name, build, size, policy)` | Judges a size, moves the budget, and returns the `Evaluation` that it adds to the history. `build` is your own label, and the policy is optional. |
+| `evaluate_build(build, sizes, policy)` | Judges a whole build's sizes together, and returns a `Report`. See below. |
+| `evaluate(name, build, size, policy)` | Judges one size alone, moves the budget, and returns the `Evaluation` that it adds to the history. `build` is your own label, and the policy is optional. |
 | `record_exception(name, exception)` | Lets one later build raise the budget, to at most the limit. It needs a person, a reason and a limit above the budget, and replaces any exception that's still open. |
 | `withdraw_exception(name, withdrawal)` | Closes an unused exception. It needs a person and a reason. |
-| `budget(name)`, `open_exception(name)`, `history(name)`, `names()` | Read the budgets. |
+| `retire(name, retirement)` | Lets whole builds leave a component out. It needs a person and a reason. |
+| `budget(name)`, `open_exception(name)`, `is_retired(name)`, `history(name)`, `names()` | Read the budgets. |
 | `to_json()`, `Budgets.from_json(source)` | Save and load them. |
 
 | Verdict | The build | Its budget |
@@ -35,6 +37,21 @@ demo/main.stet is a whole program to start from.
 | `:exceeded` | is too large, so `passed()` is false | stays |
 
 An exception doesn't hand savings back. When a build tightens a budget, an open exception's limit falls by the same number of bytes. Say that one allows a budget of 1,020 to reach 1,100, and a cleanup brings the budget down to 408. The limit is then 488, which is what `open_exception` reports and what builds are judged by. The history's entry still says 1,100.
+
+## Whole builds
+`evaluate_build` takes a label, a `Map` of sizes by name, and an optional policy. A component is *missing* if it has a budget, isn't retired and isn't measured. The build passes exactly when none is missing, and none would exceed if judged alone. It then does what `evaluate` would for each size in turn.
+
+A build that fails changes nothing but histories, so a commit that moves code from one component to another doesn't fail its own revert. A component that exceeds gets its usual entry, and a missing one gets none. Every other size is *set aside*, with an entry that has the label, the size and the policy's advice. A new name is set aside in the report alone, and stays unknown.
+
+The `Report` has `passed` and `lines`. Each line has a `name` and an `outcome`, which is `:judged(verdict)`, `:set_aside` or `:missing`. It has a `size`, an `advice`, an `old_budget` and a `new_budget` where there are any. Those that exceeded come first, then the missing, then the rest. `text()` is for the build's log:
+
+    b2: failed
+    web.js: exceeded, size 2400, budget 2040, 360 over
+    admin.js: missing
+    app.css: set aside, size 10, budget 1020 (too small)
+    maps.js: set aside, size 50, no budget
+
+When a component is no longer built, a person retires it, as in `budgets.retire("admin.js", Retirement { person: "Ann", reason: "Merged" })`. That closes its open exception, but it keeps its budget and its history. If it's measured again, it's judged against that budget. It comes back when it passes alone, or is measured in a whole build that passes.
 
 ## Policies
 The default policy leaves a headroom of 2%, rounded up, and flags nothing, so a broken build that measures 0 tightens its budget to 0. To guard against that, pass your own. It's given a `Review`, with the component's `name`, `size`, `budget` and `history`, and answers `:headroom(bytes)` or `:suspicious(why)`.
@@ -49,9 +66,9 @@ The default policy leaves a headroom of 2%, rounded up, and flags nothing, so a 
       review.percent_headroom(1)
     }
 
-`recent_sizes(n)` gives the sizes of the last n builds that passed, and `percent_headroom(p)` advises p% of the size, rounded up. So this policy doubts a drop for two builds, and trusts it on the third, even if all three are reruns of one broken build. Nor does a flag guard a component's first build, which sets the budget anyway.
+`recent_sizes(n)` gives the sizes of the last n builds that passed, so not those that were set aside, and `percent_headroom(p)` advises p% of the size, rounded up. So this policy doubts a drop for two builds, and trusts it on the third, even if all three are reruns of one broken build. Nor does a flag guard a component's first build, which sets the budget anyway.
 
-A policy is a `readonly fn`. It may log or read a file, but one that edits the history or writes a file doesn't compile. If it fails, `evaluate` passes the failure on.
+A policy is a `readonly fn`. It may log or read a file, but one that edits the history or writes a file doesn't compile. If it fails, the call passes the failure on, and nothing changes.
 
 ## Keeping budgets between builds
 The package does no I/O. Create the file once, with `io.save_new(file, Budgets.new().to_json())`. Then make every change to it inside `io.update`, exceptions included, so that two jobs can't overwrite each other's entries. Treat a missing file as an error, since starting afresh would forget every budget.
@@ -79,34 +96,45 @@ Builds count in the order that they're evaluated, so an older commit that's eval
 
 Loading replays each history, and refuses an entry that the rules wouldn't have made. It can't tell if a history was cut short or consistently rewritten, or whether a person is who they say, so control who may write the file.
 
-An old file, which was saved before tightenings lowered limits, loads as it did. An exception that's open in it has its recorded limit, and only later tightenings lower that. Every file that's saved now has the field `old_entries`, which counts the entries of each history that came from an old file. Earlier versions of this package refuse that field, so upgrade all the jobs that share a file together.
+An old file, which was saved before tightenings lowered limits, loads as it did. An exception that's open in it has its recorded limit, and only later tightenings lower that. Every file that's saved now has the field `old_entries`, which counts the entries of each history that came from an old file. Earlier versions of this package refuse that field, and no version from before whole builds reads a retirement or a set-aside entry. So upgrade all the jobs that share a file together.
 
 ## What's proved
-These hold for every size and every length of history, and whatever a policy answers.
+These hold for every size and every length of history, and whatever a policy answers. In this first list, a build is one size that's judged alone.
 - A budget rises only if that component's history already has an open exception, with a person and a reason, and never above its limit. The rise closes the exception.
 - A build that tightens a budget lowers an open exception's limit by exactly as many bytes, and leaves its person and reason. Any other build leaves it as it was, or uses it up. An exception that's just been recorded has its own limit.
 - A first budget is exactly the size plus the headroom. So is a raised one, unless the limit is lower. A flagged build gets no headroom.
 - A build that fits never raises its budget. It leaves the lower of the old budget and its size plus the headroom, or the old budget if it's flagged.
 - A build that exceeds its budget never tightens it, and passes exactly when an open exception's limit covers it.
 - A build passes exactly when it fits the budget that it leaves, and its verdict is the one in the table above.
-- Each evaluation, exception and withdrawal adds one entry to the history, and no method changes or removes one. A call that fails changes nothing, and no call touches another component.
+- Each evaluation, exception, withdrawal and retirement adds one entry to the history, and no method changes or removes one. A call that fails changes nothing, and no call touches a component that it doesn't name.
 - A policy is asked once for each evaluation. It's shown the right name, size and budget, and the component's whole history, and its answer is the one that's used. If none is passed, the headroom is 2%. `recent_sizes`, `percent_headroom` and `default_policy` give exactly what's described.
-- Loading what was saved never gives anything but the same components, in the same order, with the same histories, budgets and open exceptions.
+- Loading what was saved never gives anything but the same components, in the same order, with the same histories, budgets, open exceptions and retirements.
 - Any file that loads gives just the histories that are written in it, and in each of them an exception accounts for every rise. Its limit is the lowered one, apart from savings in entries that the file says are old. An exception that's open in an old file loads with a limit that's recorded in its history.
 - Once a component has a budget, no run of builds lets it grow past that budget, even if the run saves and loads between builds. If an exception was open when the run began, the ceiling is its limit instead.
 - All that a budget rises in such a run adds up to no more than the bytes that its open exception allowed when the run began, whatever savings come between.
 
-The claims are in ratchet.stet, those about files are in saved.stet and component.stet, and those about several calls are in proved.stet.
+Of whole builds and retiring:
+- A whole build passes exactly when no component is missing, and each size is new, within its budget or within its open exception's limit.
+- One that fails changes nothing but histories. Every budget, open exception and retirement, and the list of names, is as it was. A size that exceeds gets its usual entry, each other size with a budget gets one that sets it aside, and no other component is touched.
+- One that passes has measured every component that isn't retired, and each size fits the budget that it leaves. Each gets one entry, with the verdict and the budget of the rule that `evaluate` uses, and new names are added in the order given.
+- A whole build raises a budget only within an open exception's limit, which closes the exception. One that stays open allows just as many bytes as it did.
+- The policy is asked once for each size, in order, and is shown the component as it was before the build. Its answers are the ones that are used, and the call fails exactly when it does.
+- A report has one line for each measured or missing component, in the order described, with its true outcome, size, advice and budgets.
+- Retiring is refused exactly when the component is unknown or already retired, or the person or the reason is blank. It keeps the budget and the names, and closes the open exception. Since no method raises a budget without one, it takes a new exception to come back with more.
+- A retired component comes back exactly when it passes alone, or is measured in a whole build that passes.
+- No file loads with a retirement that would have been refused, or with a set-aside entry for a component that had no budget or would have exceeded it.
+
+The claims are in ratchet.stet and whole_build.stet, those about files are in saved.stet and component.stet, and those about several calls are in proved.stet.
 
 **Where the proofs stop.**
 - A saved file is proved to load as long as it has no escape for half a surrogate pair, such as a lone `\ud83d`. That `to_json` never writes one is only tested, on every Unicode character, since Stet's `json.pretty` doesn't claim it. Such a file would be refused, and not misread.
 - They go from the text that `to_json` returns to the text that `from_json` is given. Keeping that text safe and current is up to you.
-- `evaluate` is proved for policies that give any answer or fail. A policy that panics or never returns is outside the proofs.
+- `evaluate` and `evaluate_build` are proved for policies that give any answer or fail. A policy that panics or never returns is outside the proofs.
 - That history only grows is proved of methods, and a plain function could go around it. So test/interface.sh lists the package's public functions, and fails on any other until a person has checked it and added it.
 - They assume the claims of Stet's standard library, which includes its JSON.
 
 **Checked by the compiler:** a policy can't edit the history, or write or remove a file. test/misuse.sh checks that such programs are still refused.
 
-**Only tested:** that the saved format stays the same, that every old file still loads, which reason a refusal or a load error gives, and that the example above keeps jobs apart. Generated runs, some of which start from an old file, are also compared with a plain model, and test/large.stet saves and loads 200,000 entries.
+**Only tested:** a report's text, that a whole build that passes saves the very same file as judging each size in turn, that the saved format stays the same, that every old file still loads, which reason a refusal or a load error gives, and that the example above keeps jobs apart. Generated runs, which have whole builds and retirements and may start from an old file, are also compared with a plain model. test/large.stet saves and loads 200,000 entries, and test/long_histories.stet checks that judging a whole build doesn't slow down as histories grow. Saving and loading do take longer.
 
 **Checked at run time:** a size or a limit outside 0 to 2^56, or a percent outside 0 to 100, is a caller's mistake, which panics. So convert outside numbers with `Size.of`.
