@@ -28,14 +28,18 @@ pub data Withdrawal { person: Text, reason: Text }
 // A person's word that a whole build needn't measure a component any more.
 pub data Retirement { person: Text, reason: Text }
 
+// The budget that a component took from `old_name`, when a person renamed that one to it.
+pub data Renamed { person: Text, reason: Text, old_name: Text, budget: Budget }
+
 pub type Entry =
   | evaluated(Evaluation)
   | exception_recorded(Exception)
   | exception_withdrawn(Withdrawal)
   | retired(Retirement)
   | set_aside(SetAside)
+  | renamed(Renamed)
 
-// Why an exception wasn't recorded or withdrawn, or a component wasn't retired.
+// Why an exception wasn't recorded or withdrawn, or a component wasn't retired or renamed.
 pub type Refusal =
   | unknown_component
   | blank_person
@@ -43,6 +47,8 @@ pub type Refusal =
   | limit_not_above_budget
   | no_open_exception
   | already_retired
+  | new_name_in_use
+  | new_name_has_lower_budget
 
 Refusal is Shown {
   fn text(self) -> Text {
@@ -53,6 +59,9 @@ Refusal is Shown {
       :limit_not_above_budget => "the limit isn't above the component's budget"
       :no_open_exception => "the component has no open exception"
       :already_retired => "the component is already retired"
+      :new_name_in_use => "the new name has a budget and isn't retired"
+      :new_name_has_lower_budget =>
+        "the new name was retired with a lower budget, and no exception for it allows this one"
     }
   }
 }
@@ -150,6 +159,26 @@ pub fn Component.retire(edit self, take retirement: Retirement) fails Refusal {
   @is_retired = true
 }
 
+// Makes this component the new name in a rename.
+pub fn Component.take_over(edit self, take renamed: Renamed) fails Refusal {
+  require not @is_next_entry_old()
+
+  check_not_blank(renamed.person, renamed.reason)
+  @check_can_take_over(renamed.budget)
+  @history.push(:renamed(renamed))
+  @budget = renamed.budget
+  @exception = none
+  @is_retired = false
+}
+
+fn Component.check_can_take_over(self, budget: Budget) fails Refusal {
+  kept = @budget else return
+  if not @is_retired { fail :new_name_in_use }
+
+  // A retired component's budget is still a budget, so only its own exception can raise it.
+  if budget > max(kept, @exception?.limit else 0) { fail :new_name_has_lower_budget }
+}
+
 // Does again what a saved entry says was done, and returns whether that gives the same entry.
 pub fn Component.replay(edit self, entry: Entry) -> Bool {
   claim result == may_follow(old @history, @old_entries, entry)
@@ -159,12 +188,14 @@ pub fn Component.replay(edit self, entry: Entry) -> Bool {
     :evaluated(saved) => return @evaluate(saved.build, saved.size, saved.advice) == saved
     :exception_recorded(exception) => @record_exception(exception) catch _ { return false }
     :exception_withdrawn(withdrawal) => @withdraw_exception(withdrawal) catch _ { return false }
-    :retired(_) | :set_aside(_) if @is_next_entry_old() => return false  // No old file had these.
+    // No old file had these.
+    :retired(_) | :set_aside(_) | :renamed(_) if @is_next_entry_old() => return false
     :retired(retirement) => @retire(retirement) catch _ { return false }
     :set_aside(aside) => {
       if not @can_set_aside(aside) { return false }
       @set_aside(aside)
     }
+    :renamed(renamed) => @take_over(renamed) catch _ { return false }
   }
 
   true
@@ -206,35 +237,49 @@ spec fn may_follow(earlier: [Entry], old_entries: Int, entry: Entry) -> Bool {
     :set_aside(aside) => earlier.size >= old_entries
       and budget is some(current)
       and aside.size <= max(current, open?.limit else 0)
+    :renamed(renamed) => earlier.size >= old_entries
+      and not renamed.person.is_blank()
+      and not renamed.reason.is_blank()
+      and if budget is some(kept) {
+        is_retired_after(earlier) and renamed.budget <= max(kept, open?.limit else 0)
+      }
   }
 }
 
 // This doesn't call `decide`, so it can't share a mistake with it, as `may_follow` would.
 spec fn is_unexcused_rise(earlier: [Entry], old_entries: Int, entry: Entry) -> Bool {
-  :evaluated(build) = entry else return false
+  now = match entry {
+    :evaluated(build) => build.new_budget
+    :renamed(renamed) => renamed.budget
+    :exception_recorded(_) | :exception_withdrawn(_) | :retired(_) | :set_aside(_) => return false
+  }
+
   was = budget_after(earlier) else return false
-  build.new_budget > max(was, exception_after(earlier, old_entries)?.limit else 0)
+  now > max(was, exception_after(earlier, old_entries)?.limit else 0)
 }
 
-// The budget that the latest build in a history left.
+// The budget that the latest build or rename in a history left.
 spec fn budget_after(history: [Entry]) -> Budget? {
   match try history.last() {
     :evaluated(evaluation) => evaluation.new_budget
+    :renamed(renamed) => renamed.budget
     :exception_recorded(_) | :exception_withdrawn(_) | :retired(_) | :set_aside(_) =>
       budget_after(history[..history.size - 1])
   }
 }
 
-// Whether a history has a retirement, with no build that passed since.
+// Whether a history has a retirement, with no rename to it or build that passed since.
 spec fn is_retired_after(history: [Entry]) -> Bool {
   last = history.last() else return false
   if last is :retired(_) { return true }
+  if last is :renamed(_) { return false }
   if last is :evaluated(build) and build.verdict != :exceeded { return false }
   is_retired_after(history[..history.size - 1])
 }
 
 // The latest exception in a history, unless it has since been used, withdrawn or closed by a
-// retirement. Its limit is less by what each later build has saved, unless that entry is old.
+// retirement or a rename. Its limit is less by what each later build has saved, unless that entry
+// is old.
 spec fn exception_after(history: [Entry], old_entries: Int) -> Exception? {
   claim if result is some(open) { was_recorded(history, open) }
 
@@ -244,7 +289,8 @@ spec fn exception_after(history: [Entry], old_entries: Int) -> Exception? {
   }
 
   match try history.last() {
-    :evaluated(Evaluation { verdict: :raised, .. }) | :exception_withdrawn(_) | :retired(_) => none
+    :evaluated(Evaluation { verdict: :raised, .. }) | :exception_withdrawn(_) => none
+    :retired(_) | :renamed(_) => none
     :evaluated(build) => {
       open = try exception_after(history[..history.size - 1], old_entries)
       if history.size <= old_entries { return open }

@@ -21,6 +21,7 @@ pub type SetAside = component.SetAside
 pub type Exception = component.Exception
 pub type Withdrawal = component.Withdrawal
 pub type Retirement = component.Retirement
+pub type Renamed = component.Renamed
 pub type Refusal = component.Refusal
 pub type LoadError = saved.LoadError
 pub type Percent = policies.Percent
@@ -31,7 +32,7 @@ pub type Outcome = report.Outcome
 
 // Every component's budget and history.
 pub type Budgets { components: Map<Text, Component> }
-  // An empty history, or too many old entries, could be saved but wouldn't load.
+  // An empty history, too many old entries or a rename to itself could be saved but wouldn't load.
   claim saved.are_all_built(@components)
 
   // The earlier history is always a prefix of the later one. This claim and the next don't cover

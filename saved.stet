@@ -106,7 +106,10 @@ fn check_old_entries(saved: Saved) fails LoadError {
 }
 
 fn rebuild(name: Str, history: [Entry], old_entries: Size) -> Component fails LoadError {
-  claim succeeds == (not history.is_empty() and is_lawful(history, old_entries))
+  claim succeeds
+    == (not history.is_empty()
+      and is_lawful(history, old_entries)
+      and has_no_rename_from(history, name))
   claim if succeeds {
     result.history == history and result.old_entries == old_entries
   }
@@ -114,10 +117,18 @@ fn rebuild(name: Str, history: [Entry], old_entries: Size) -> Component fails Lo
   if history.is_empty() { fail :empty_history(name) }
   var component = Component.new(old_entries)
   for index, entry in history {
+    // A component doesn't know its own name, so replaying can't catch this.
+    if entry is :renamed(renamed) and renamed.old_name == name { fail :breaks_rules(name, index) }
     if not component.replay(entry) { fail :breaks_rules(name, index) }
   }
 
   component
+}
+
+spec fn has_no_rename_from(history: [Entry], name: Str) -> Bool {
+  every entry in history {
+    if entry is :renamed(renamed) { renamed.old_name != name }
+  }
 }
 
 // Whether a text has the whole history of each of these components, in order, and of no others,
@@ -142,10 +153,13 @@ spec fn has_histories_of(saved: Saved, components: Map<Text, Component>) -> Bool
     }
 }
 
-// Whether each component has an entry, and its next one won't be taken for an old one.
+// Whether each component has an entry, its next one won't be taken for an old one, and it was never
+// renamed to itself.
 pub spec fn are_all_built(components: Map<Text, Component>) -> Bool {
-  every _, component in components {
-    not component.history.is_empty() and component.old_entries <= component.history.size
+  every name, component in components {
+    not component.history.is_empty()
+      and component.old_entries <= component.history.size
+      and has_no_rename_from(component.history, name)
   }
 }
 

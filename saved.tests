@@ -204,3 +204,53 @@ test "a file from before whole builds loads as it did, and can have one and a re
   (histories, _) = saved.cut_last(']')
   expect Budgets.from_json("{histories},{retired}]}}") fails :breaks_rules("web", 5)
 }
+
+fn renamed(budget: Int) -> Text {
+  `{"renamed":{"person":"Ann","reason":"bundler","old_name":"app","budget":` + "{budget}}}"
+}
+
+test "a rename's entry loads and saves, sets the budget, and leaves no exception or retirement" {
+  (source, budget) = each(
+    (file_of([renamed(2040)]), 2040),
+    (file_of([started, retired, renamed(0)]), 0),
+    (file_of([started, retired, renamed(1020)]), 1020),
+    (file_of([started, retired, allowed, renamed(500)]), 500),
+    (file_of([started, retired, allowed, renamed(1100)]), 1100),
+  )
+
+  budgets = Budgets.from_json(source)
+  expect budgets.budget("web") == budget and budgets.open_exception("web") is none
+  expect not budgets.is_retired("web") and budgets.to_json() == json.pretty(source)
+}
+
+test "a rename's entry that the rules wouldn't have made is refused" {
+  (source, index) = each(
+    (file_of([renamed(1020).replace("Ann", " ")]), 0),
+    (file_of([renamed(1020).replace("bundler", "")]), 0),
+    (file_of([renamed(1020).replace("app", "web")]), 0),
+    (file_of([started, retired, renamed(1020).replace("app", "web")]), 2),
+    (file_of([started, renamed(1020)]), 1),
+    (file_of([renamed(1020), renamed(1020)]), 1),
+    (file_of([renamed(1020)]).replace(`"old_entries":{},`, ""), 0),
+    (file_of([renamed(1020)]).replace(`{},`, `{"web":1},`), 0),
+  )
+
+  expect Budgets.from_json(source) fails LoadError.breaks_rules("web", index)
+  expect Budgets.from_json(file_of([renamed(-1)])) fails :malformed(_)
+}
+
+test "a rename's entry can't raise a budget past what an open exception allows" {
+  (source, index) = each(
+    (file_of([started, retired, renamed(1021)]), 2),
+    (file_of([started, allowed, retired, renamed(1021)]), 3),
+    (file_of([started, retired, allowed, renamed(1101)]), 3),
+  )
+
+  expect Budgets.from_json(source) fails LoadError.breaks_rules("web", index)
+}
+
+test "the entries after a rename's are checked against the budget that it gave" {
+  expect Budgets.from_json(file_of([renamed(1020), tightened])).budget("web") == 408
+  source = file_of([renamed(1019), each(started, tightened, set_aside(1020))])
+  expect Budgets.from_json(source) fails LoadError.breaks_rules("web", 1)
+}
