@@ -28,6 +28,9 @@ pub data Withdrawal { person: Text, reason: Text }
 // A person's word that a whole build needn't measure a component any more.
 pub data Retirement { person: Text, reason: Text }
 
+// A person's word that a component now goes by another name.
+pub data Renaming { person: Text, reason: Text }
+
 // The budget that a component took from `old_name`, when a person renamed that one to it.
 pub data Renamed { person: Text, reason: Text, old_name: Text, budget: Budget }
 
@@ -151,12 +154,16 @@ pub fn Component.withdraw_exception(edit self, take withdrawal: Withdrawal) fail
 pub fn Component.retire(edit self, take retirement: Retirement) fails Refusal {
   require not @is_next_entry_old()
 
-  if @budget is none { fail :unknown_component }
-  check_not_blank(retirement.person, retirement.reason)
-  if @is_retired { fail :already_retired }
+  @check_can_retire(retirement)
   @history.push(:retired(retirement))
   @exception = none
   @is_retired = true
+}
+
+pub fn Component.check_can_retire(self, retirement: Retirement) fails Refusal {
+  if @budget is none { fail :unknown_component }
+  check_not_blank(retirement.person, retirement.reason)
+  if @is_retired { fail :already_retired }
 }
 
 // Makes this component the new name in a rename.
@@ -171,7 +178,7 @@ pub fn Component.take_over(edit self, take renamed: Renamed) fails Refusal {
   @is_retired = false
 }
 
-fn Component.check_can_take_over(self, budget: Budget) fails Refusal {
+pub fn Component.check_can_take_over(self, budget: Budget) fails Refusal {
   kept = @budget else return
   if not @is_retired { fail :new_name_in_use }
 

@@ -21,6 +21,7 @@ pub type SetAside = component.SetAside
 pub type Exception = component.Exception
 pub type Withdrawal = component.Withdrawal
 pub type Retirement = component.Retirement
+pub type Renaming = component.Renaming
 pub type Renamed = component.Renamed
 pub type Refusal = component.Refusal
 pub type LoadError = saved.LoadError
@@ -68,14 +69,14 @@ pub fn Budgets.from_json(source: [u8]) -> Budgets fails LoadError {
 // Writes every history, for the caller to keep until the next build.
 pub fn Budgets.to_json(self) -> Text { saved.encode(@components) }
 
-// The components that have a budget, in the order of their first builds.
+// The components that have a budget, in the order that they first got one.
 pub fn Budgets.names(self) -> List<Text> {
   claim every name: Text { result.has(name) == (@budget(name) is not none) }
 
   @components.keys()
 }
 
-// Returns none if the component has never been built.
+// Returns none if no build or rename has given this name a budget.
 pub fn Budgets.budget(self, name: Str) -> Budget? { (try @components.get(name)).budget }
 
 // The exception that a component's next build could use, if there is one. Its limit has fallen by
@@ -84,7 +85,7 @@ pub fn Budgets.open_exception(self, name: Str) -> Exception? {
   (try @components.get(name)).exception
 }
 
-// Whether a person has retired a component, and it hasn't passed since. An unknown one isn't.
+// Whether a person has retired a component, and it hasn't come back since. An unknown one isn't.
 pub fn Budgets.is_retired(self, name: Str) -> Bool { @components.get(name)?.is_retired else false }
 
 // All that has happened to a component, oldest first.
@@ -168,7 +169,7 @@ pub fn Budgets.evaluate<E>(
     result.new_budget - size <= headroom
   }
 
-  // Tooling acts on the verdict, as when it refuses a renamed component for being `:started`.
+  // Tooling acts on the verdict, as when it refuses an unexpected name for being `:started`.
   claim if succeeds { result.verdict == verdict_for(result) }
 
   advice = @ask(name, size, policy)
@@ -342,6 +343,22 @@ pub fn Budgets.retire(edit self, name: Str, retirement: Retirement) fails Refusa
   found.retire(retirement)
 }
 
+// Retires the old name, and gives its budget to the new one, which has to be unknown or retired.
+// If that would raise a retired component's budget, it needs an open exception that allows it.
+pub fn Budgets.rename(edit self, old_name: Str, new_name: Str, renaming: Renaming) fails Refusal {
+  Renaming { person, reason } = renaming
+  retirement = Retirement { person, reason }
+
+  // Both names are checked before either changes.
+  budget = @budget(old_name) else fail :unknown_component
+  @components[old_name].check_can_retire(retirement)
+  if @components.get(new_name) is some(found) { found.check_can_take_over(budget) }
+
+  @components[old_name].retire(retirement)
+  edit successor = @components.get_or_insert(new_name, Component.new())
+  successor.take_over(Renamed { person, reason, old_name, budget })
+}
+
 // A budget is never lost, and if it's higher than before, then the component's history already had
 // an exception, still open, whose limit allows the new value.
 spec fn rises_only_by_exception(name: Str, before: Budgets, after: Budgets) -> Bool {
@@ -355,11 +372,13 @@ spec fn rises_only_by_exception(name: Str, before: Budgets, after: Budgets) -> B
     and not exception.reason.is_blank()
 }
 
-// A component is only retired by a new entry that says so, and only comes back by one that passed.
+// A component is only retired by a new entry that says so, and only comes back by a build that
+// passed, or by a rename to it.
 spec fn retirement_is_explained(name: Str, before: Budgets, after: Budgets) -> Bool {
   if after.is_retired(name) == before.is_retired(name) { return true }
   if after.history(name).size != before.history(name).size + 1 { return false }
   if after.is_retired(name) { return after.history(name).last() is some(:retired(_)) }
+  if after.history(name).last() is some(:renamed(_)) { return true }
   after.history(name).last() is some(:evaluated(build)) and build.size <= build.new_budget
 }
 

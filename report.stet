@@ -3,7 +3,7 @@
 import ./rules { Advice, Budget, Verdict }
 
 // Its lines are those that exceeded, then the missing, then the rest. The missing are in the order
-// of their first builds, and the others are in the order that their sizes were given.
+// of `names()`, and the others are in the order that their sizes were given.
 pub data Report { build: Text, passed: Bool, lines: List<ReportLine> }
 
 pub data ReportLine {
@@ -11,7 +11,7 @@ pub data ReportLine {
   outcome: Outcome,
   size: Size?,  // This and the advice are none for a missing component.
   advice: Advice?,
-  old_budget: Budget?,  // This is none for a name that had never been built.
+  old_budget: Budget?,  // This is none for a name that had no budget.
   new_budget: Budget?,  // This is none if such a name was set aside.
 }
 

@@ -1,4 +1,4 @@
-import ./ratchet { Budgets, Exception, Retirement, Withdrawal }
+import ./ratchet { Budgets, Exception, Renaming, Retirement, Withdrawal }
 
 // Files like this are in users' hands, so it has to go on loading, with or without `old_entries`.
 const sample = [
@@ -57,6 +57,8 @@ fn expect_reads_back(text: Str) {
   budgets.record_exception(text, Exception { person: "A{text}", reason: "{text}.", limit: 200 })
   budgets.withdraw_exception(text, Withdrawal { person: "{text}.", reason: "B{text}" })
   budgets.retire(text, Retirement { person: "C{text}", reason: "{text}!" })
+  _ = budgets.evaluate("{text}2", text, 100)
+  budgets.rename("{text}2", "{text}3", Renaming { person: "D{text}", reason: "{text}?" })
   expect not json.has_lone_surrogate(budgets.to_json())
   expect Budgets.from_json(budgets.to_json()) == budgets
 }

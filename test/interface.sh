@@ -19,6 +19,7 @@ pub fn default_policy(review: Review) -> Advice
 pub fn Budgets.record_exception(edit self, name: Str, exception: Exception) fails Refusal
 pub fn Budgets.withdraw_exception(edit self, name: Str, withdrawal: Withdrawal) fails Refusal
 pub fn Budgets.retire(edit self, name: Str, retirement: Retirement) fails Refusal
+pub fn Budgets.rename(edit self, old_name: Str, new_name: Str, renaming: Renaming) fails Refusal
 pub fn Evaluation.passed(self) -> Bool
 pub fn Review.recent_sizes(self, count: Size) -> List<Size>
 pub fn Review.percent_headroom(self, percent: Percent) -> Advice'

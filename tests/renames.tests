@@ -1,0 +1,198 @@
+// Renames, as a user sees them.
+
+import ratchet { Budgets, Exception, Refusal, Renamed, Renaming, Report, Retirement }
+
+fn judge(edit budgets: Budgets, build: Str, take sizes: List<(Text, Size)>) -> Report {
+  budgets.evaluate_build(build, Map.of_pairs(sizes))
+}
+
+// The budgets are 1,020 for a and 2,040 for b.
+fn start() -> Budgets {
+  var budgets = Budgets.new()
+  expect judge(edit budgets, "b1", [("a", 1000), ("b", 2000)]).passed
+  budgets
+}
+
+fn reloaded(budgets: Budgets) -> Budgets { Budgets.from_json(budgets.to_json()) }
+
+fn bos(limit: Size) -> Exception { Exception { person: "Bo", reason: "maps", limit } }
+
+const anns = Renaming { person: "Ann", reason: "New bundler" }
+const retirement = Retirement { person: "Ann", reason: "New bundler" }
+
+fn renamed(old_name: Str, budget: Int) -> Renamed {
+  Renamed { person: "Ann", reason: "New bundler", old_name, budget }
+}
+
+fn expect_refused(
+  edit budgets: Budgets,
+  old_name: Str,
+  new_name: Str,
+  refusal: Refusal,
+  renaming: Renaming = anns,
+) {
+  saved = budgets.to_json()
+  expect budgets.rename(old_name, new_name, renaming) fails refusal
+  expect budgets.to_json() == saved
+}
+
+test "a rename retires the old name, and the new one is judged against its budget" {
+  var budgets = start()
+  budgets.rename("b", "c", anns)
+  expect budgets.names() == ["a", "b", "c"]
+  expect budgets.is_retired("b") and budgets.budget("b") == 2040
+  expect budgets.history("b") == start().history("b") + [:retired(retirement)]
+  expect not budgets.is_retired("c") and budgets.budget("c") == 2040
+  expect budgets.history("c") == [:renamed(renamed("b", 2040))]
+
+  expect judge(edit budgets, "b2", [("a", 1000), ("c", 5000)]).text() == """
+    b2: failed
+    c: exceeded, size 5000, budget 2040, 2960 over
+    a: set aside, size 1000, budget 1020
+    """
+
+  expect judge(edit budgets, "b3", [("a", 1000), ("c", 1500)]).text() == """
+    b3: passed
+    a: held, size 1000, budget 1020
+    c: tightened, size 1500, budget 2040 -> 1530
+    """
+}
+
+test "a new name goes last among the missing, and is missing if a build still uses the old one" {
+  var budgets = start()
+  budgets.rename("a", "z", anns)
+  expect judge(edit budgets, "empty", []).text() == "empty: failed\nb: missing\nz: missing"
+  expect judge(edit budgets, "b2", [("a", 1000), ("b", 2000)]).text() == """
+    b2: failed
+    z: missing
+    a: set aside, size 1000, budget 1020
+    b: set aside, size 2000, budget 2040
+    """
+
+  expect budgets.is_retired("a")
+}
+
+test "an exception doesn't follow a rename" {
+  var budgets = start()
+  budgets.record_exception("b", bos(3000))
+  budgets.rename("b", "c", anns)
+  expect budgets.open_exception("b") is none and budgets.open_exception("c") is none
+  expect budgets.evaluate("c", "b2", 2500).verdict == :exceeded
+
+  budgets.record_exception("c", bos(3000))
+  expect budgets.evaluate("c", "b3", 2500).verdict == :raised
+  expect budgets.budget("c") == 2550 and budgets.budget("b") == 2040
+}
+
+test "reverting a rename keeps the savings that were made meanwhile" {
+  var budgets = start()
+  budgets.rename("b", "c", anns)
+  expect judge(edit budgets, "b2", [("a", 1000), ("c", 1500)]).passed
+  budgets.rename("c", "b", anns)
+  expect budgets.names() == ["a", "b", "c"]
+  expect not budgets.is_retired("b") and budgets.is_retired("c")
+  for name in ["b", "c"] {
+    expect budgets.budget(name) == 1530 and budgets.history(name).size == 3
+  }
+
+  budgets = reloaded(budgets)
+  expect judge(edit budgets, "b3", [("a", 1000), ("b", 1600)]).text() == """
+    b3: failed
+    b: exceeded, size 1600, budget 1530, 70 over
+    a: set aside, size 1000, budget 1020
+    """
+}
+
+test "a name that comes back loses its exception, and its policy sees only its own sizes" {
+  var budgets = start()
+  budgets.rename("b", "c", anns)
+  _ = budgets.evaluate("c", "b2", 2010)
+  budgets.record_exception("b", bos(3000))
+  budgets.rename("c", "b", anns)
+  expect budgets.budget("b") == 2040 and budgets.open_exception("b") is none
+  evaluation = budgets.evaluate("b", "b3", 2041, review => {
+    expect review.recent_sizes(9) == [2000]
+    :headroom(0)
+  })
+
+  expect evaluation.verdict == :exceeded
+}
+
+test "a rename that's refused says why, and changes nothing" {
+  var budgets = start()
+  blank = each("", " \t\n", "\u{a0}")
+  expect_refused(edit budgets, "x", "y", :unknown_component)
+  expect_refused(edit budgets, "b", "a", :new_name_in_use)
+  expect_refused(edit budgets, "b", "b", :new_name_in_use)
+  expect_refused(edit budgets, "b", "c", :blank_person, Renaming { ..anns, person: blank })
+  expect_refused(edit budgets, "b", "c", :blank_reason, Renaming { ..anns, reason: blank })
+
+  budgets.retire("b", retirement)
+  for new_name in ["a", "b", "c"] {
+    expect_refused(edit budgets, "b", new_name, :already_retired)
+  }
+
+  expect budgets.names() == ["a", "b"]
+}
+
+test "a rename can't raise a retired component's budget, even with the old name's exception" {
+  var budgets = start()
+  budgets.record_exception("a", bos(3000))
+  budgets.rename("a", "z", anns)
+  budgets.record_exception("b", bos(3000))
+  expect_refused(edit budgets, "b", "a", :new_name_has_lower_budget)
+}
+
+test "reverting a rename after a rise takes an exception for the name that comes back" {
+  var budgets = start()
+  budgets.rename("b", "c", anns)
+  budgets.record_exception("c", bos(3000))
+  expect budgets.evaluate("c", "b2", 2500).new_budget == 2550
+  expect_refused(edit budgets, "c", "b", :new_name_has_lower_budget)
+  budgets.record_exception("b", bos(2549))
+  expect_refused(edit budgets, "c", "b", :new_name_has_lower_budget)
+
+  budgets.record_exception("b", bos(each(2550, 9000)))
+  budgets.rename("c", "b", anns)
+  expect budgets.budget("b") == 2550 and budgets.open_exception("b") is none
+  expect reloaded(budgets) == budgets
+}
+
+test "a budget that's larger than any size survives a rename, saving and loading" {
+  var budgets = Budgets.new()
+  _ = budgets.evaluate("a", "b1", Size.largest(), _ => :headroom(Size.largest()))
+  budgets.rename("a", "", anns)
+  expect reloaded(budgets).budget("") == 2 * Size.largest()
+}
+
+// The start, as it was saved before there were renames.
+const earlier_file = [
+  `{"old_entries":{},"histories":{`,
+  `"a":[{"evaluated":{"build":"b1","size":1000,"advice":{"headroom":20},`,
+  `"verdict":"started","new_budget":1020}}],`,
+  `"b":[{"evaluated":{"build":"b1","size":2000,"advice":{"headroom":40},`,
+  `"verdict":"started","new_budget":2040}}]}}`,
+].join("")
+
+test "an earlier file can have renames, which survive saving and loading, but can't be repeated" {
+  source = each(earlier_file, earlier_file.replace(`"old_entries":{},`, ""))
+  var budgets = Budgets.from_json(source)
+  for (old_name, new_name) in [("b", "c"), ("c", "d")] {
+    budgets.rename(old_name, new_name, anns)
+    budgets = reloaded(budgets)
+  }
+
+  expect budgets.names() == ["a", "b", "c", "d"]
+  expect budgets.names().filter(name => budgets.is_retired(name)) == ["b", "c"]
+  evaluation = budgets.evaluate("d", "b2", 2000, review => {
+    expect review.history == [:renamed(renamed("c", 2040))] and review.recent_sizes(9).is_empty()
+    review.percent_headroom(2)
+  })
+
+  expect evaluation.verdict == :held and evaluation.new_budget == 2040
+
+  saved = budgets.to_json()
+  (histories, _) = saved.cut_last(']')
+  first = `{"renamed":{"person":"Ann","reason":"New bundler","old_name":"c","budget":2040}}`
+  expect Budgets.from_json("{histories},{first}]}}") fails :breaks_rules("d", 2)
+}
