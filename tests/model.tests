@@ -1,7 +1,7 @@
 // Compares the package, as a user sees it, with a plain model that's written from NOTES.md.
 
 import json
-import ratchet { Advice, Budgets, Exception, Retirement, Withdrawal }
+import ratchet { Advice, Budgets, Exception, Renaming, Retirement, Withdrawal }
 
 // Few names and small numbers, so that steps often meet and often tie.
 type Name = web | cli
@@ -15,6 +15,7 @@ type Step =
   | allow(Name, limit: Small)
   | withdraw(Name)
   | retire(Name)
+  | rename(old_name: Name, new_name: Name)
   | whole_build(Map<Name, Measured>)
   | save_and_load
 
@@ -65,6 +66,21 @@ fn Model.retire(edit self) -> Bool {
   @is_retired = true
   @limit = none
   @entries += 1
+  true
+}
+
+fn model_rename(edit models: [Model; 2], old_name: Name, new_name: Name) -> Bool {
+  var source = copy models[Int(old_name)]
+  target = models[Int(new_name)]
+  budget = source.budget else return false
+  if not source.retire() { return false }
+  if target.budget is some(kept) {
+    is_allowed = budget <= kept or target.limit is some(limit) and budget <= limit
+    if not target.is_retired or not is_allowed { return false }
+  }
+
+  models[Int(new_name)] = Model { budget, entries: target.entries + 1 }
+  models[Int(old_name)] = source
   true
 }
 
@@ -128,6 +144,12 @@ fn retire(edit budgets: Budgets, name: Name) -> Bool {
   true
 }
 
+fn rename(edit budgets: Budgets, old_name: Name, new_name: Name) -> Bool {
+  renaming = Renaming { person: "Di", reason: "bundler" }
+  budgets.rename(old_name.name, new_name.name, renaming) catch _ { return false }
+  true
+}
+
 fn build(edit budgets: Budgets, name: Name, size: Size, advice: Advice) -> Bool {
   budgets.evaluate(name.name, "b", size, _ => advice).passed()
 }
@@ -148,6 +170,10 @@ fn expect_agreement(edit budgets: Budgets, edit models: [Model; 2], steps: [Step
         expect allow(edit budgets, name, limit) == models[Int(name)].allow(limit)
       :withdraw(name) => expect withdraw(edit budgets, name) == models[Int(name)].withdraw()
       :retire(name) => expect retire(edit budgets, name) == models[Int(name)].retire()
+      :rename(old_name, new_name) => {
+        expected = model_rename(edit models, old_name, new_name)
+        expect rename(edit budgets, old_name, new_name) == expected
+      }
       :whole_build(sizes) => {
         expected = model_whole_build(edit models, before.names().map(name_of), sizes)
         expect whole_build(edit budgets, sizes) == expected
@@ -155,6 +181,7 @@ fn expect_agreement(edit budgets: Budgets, edit models: [Model; 2], steps: [Step
       :save_and_load => budgets = Budgets.from_json(budgets.to_json())
     }
 
+    expect budgets.names()[..before.names().size] == before.names()
     for name in Name.all {
       model = models[Int(name)]
       history = budgets.history(name.name)
@@ -171,6 +198,28 @@ fn expect_agreement(edit budgets: Budgets, edit models: [Model; 2], steps: [Step
 test "any steps agree with the model, and only add to the history" (steps: List<Step>) {
   var budgets = Budgets.new(), models = [Model {}, Model {}]
   expect_agreement(edit budgets, edit models, steps + [:save_and_load])
+}
+
+// A rename onto a retired name needs several steps to line up, so this starts close to one.
+test "any steps after a rename agree with the model" (
+  kept: Small,
+  size: Small,
+  limit: Small,
+  steps: List<Step>,
+) {
+  var budgets = Budgets.new(), models = [Model {}, Model {}]
+  opening: List<Step> = [
+    :build(:web, kept, 0),
+    :retire(:web),
+    :allow(:web, limit),
+    :build(:cli, size, 0),
+  ]
+
+  expect_agreement(
+    edit budgets,
+    edit models,
+    opening + [:rename(:cli, :web)] + steps + [:save_and_load],
+  )
 }
 
 // Takes a build's step, and returns its entry as an old file has it.
@@ -207,7 +256,8 @@ fn old_file(edit models: [Model; 2], steps: [Step]) -> Text {
         if not models[Int(name)].withdraw() { continue }
         (name, `{"exception_withdrawn":{"person":"Bo","reason":"dropped"}}`)
       }
-      :retire(_) | :whole_build(_) => continue  // The package didn't have these then.
+      // The package didn't have these then.
+      :retire(_) | :rename(_, _) | :whole_build(_) => continue
       :save_and_load => continue
     }
 
