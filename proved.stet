@@ -1,7 +1,7 @@
 // Laws about several calls. This file is only here for its proofs, and users can't import it.
 
 import json
-import ./ratchet { Advice, Budgets, LoadError, Report, Retirement, Review }
+import ./ratchet { Advice, Budgets, LoadError, Renaming, Report, Retirement, Review }
 
 // A build of any component, with anything that a policy might say about it. If there's no advice,
 // the policy fails. It may start by loading what the build before it saved.
@@ -102,6 +102,31 @@ pub fn retire_and_build(
 
   budgets.retire(name, retirement)
   largest_that_passes(edit budgets, name, builds)
+}
+
+// Nor is renaming. Whatever builds follow, and whichever name had an exception open, nothing larger
+// than the old name's budget gets through under the new one. If that was retired, its budget ends
+// up no higher than a build could have raised it.
+pub fn rename_and_build(
+  edit budgets: Budgets,
+  old_name: Str,
+  new_name: Str,
+  renaming: Renaming,
+  builds: [Build],
+) -> Size {
+  claim if succeeds {
+    (old budgets).budget(old_name) is some(was)
+      and budgets.budget(new_name) is some(now)
+      and now <= was
+      and result <= was
+  }
+
+  claim if succeeds and (old budgets).budget(new_name) is not none {
+    ceiling(budgets, new_name) <= ceiling(old budgets, new_name)
+  }
+
+  budgets.rename(old_name, new_name, renaming)
+  largest_that_passes(edit budgets, new_name, builds)
 }
 
 // Running a build twice in a row never changes whether it passes, even under another policy.

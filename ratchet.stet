@@ -346,6 +346,49 @@ pub fn Budgets.retire(edit self, name: Str, retirement: Retirement) fails Refusa
 // Retires the old name, and gives its budget to the new one, which has to be unknown or retired.
 // If that would raise a retired component's budget, it needs an open exception that allows it.
 pub fn Budgets.rename(edit self, old_name: Str, new_name: Str, renaming: Renaming) fails Refusal {
+  spec before = old self
+
+  claim succeeds
+    == (before.budget(old_name) is some(given)
+      and not before.is_retired(old_name)
+      and not renaming.person.is_blank()
+      and not renaming.reason.is_blank()
+      and if before.budget(new_name) is some(kept) {
+        before.is_retired(new_name) and given <= kept + allowance(new_name, before)
+      })
+
+  claim if succeeds {
+    @is_retired(old_name)
+      and @budget(old_name) == before.budget(old_name)
+      and @history(old_name)
+        == before.history(old_name)
+          + [:retired(Retirement { person: renaming.person, reason: renaming.reason })]
+  }
+
+  claim if succeeds {
+    not @is_retired(new_name)
+      and @budget(new_name) == before.budget(old_name)
+      and @history(new_name).size == before.history(new_name).size + 1
+      and @history(new_name).last() is some(:renamed(made))
+      and made.person == renaming.person
+      and made.reason == renaming.reason
+      and made.old_name == old_name
+      and made.budget == before.budget(old_name)
+  }
+
+  claim if succeeds {
+    @open_exception(old_name) is none and @open_exception(new_name) is none
+  }
+
+  claim if succeeds and before.budget(new_name) is none { @names() == before.names() + [new_name] }
+  claim if before.budget(new_name) is not none { @names() == before.names() }
+  claim if fails { identical(self, before) }
+  claim every other: Text {
+    other == old_name
+      or other == new_name
+      or identical(@components.get(other), before.components.get(other))
+  }
+
   Renaming { person, reason } = renaming
   retirement = Retirement { person, reason }
 
