@@ -21,15 +21,16 @@ demo/main.stet is a whole program to start from.
 |-|-|
 | `evaluate_build(build, sizes, policy)` | Judges a whole build's sizes together, and returns a `Report`. See below. |
 | `evaluate(name, build, size, policy)` | Judges one size alone, moves the budget, and returns the `Evaluation` that it adds to the history. `build` is your own label, and the policy is optional. |
-| `record_exception(name, exception)` | Lets one later build raise the budget, to at most the limit. It needs a person, a reason and a limit above the budget, and replaces any exception that's still open. |
+| `record_exception(name, exception)` | Lets one later build or rename raise the budget, to at most the limit. It needs a person, a reason and a limit above the budget, and replaces any exception that's still open. |
 | `withdraw_exception(name, withdrawal)` | Closes an unused exception. It needs a person and a reason. |
 | `retire(name, retirement)` | Lets whole builds leave a component out. It needs a person and a reason. |
+| `rename(old_name, new_name, renaming)` | Retires the old name, and gives its budget to the new one. It needs a person and a reason. See below. |
 | `budget(name)`, `open_exception(name)`, `is_retired(name)`, `history(name)`, `names()` | Read the budgets. |
 | `to_json()`, `Budgets.from_json(source)` | Save and load them. |
 
 | Verdict | The build | Its budget |
 |-|-|-|
-| `:started` | is the component's first | is set to the size plus the headroom |
+| `:started` | is the first under a name with no budget | is set to the size plus the headroom |
 | `:tightened` | fits, with more than the headroom to spare | drops to the size plus the headroom |
 | `:held` | fits, with no more than that | stays |
 | `:flagged` | fits, but the policy finds it suspicious | stays |
@@ -51,7 +52,32 @@ The `Report` has `passed` and `lines`. Each line has a `name` and an `outcome`, 
     app.css: set aside, size 10, budget 1020 (too small)
     maps.js: set aside, size 50, no budget
 
-When a component is no longer built, a person retires it, as in `budgets.retire("admin.js", Retirement { person: "Ann", reason: "Merged" })`. That closes its open exception, but it keeps its budget and its history. If it's measured again, it's judged against that budget. It comes back when it passes alone, or is measured in a whole build that passes.
+When a component is no longer built, a person retires it, as in `budgets.retire("admin.js", Retirement { person: "Ann", reason: "Merged" })`. That closes its open exception, but it keeps its budget and its history. If it's measured again, it's judged against that budget. It comes back when it passes alone, is measured in a whole build that passes, or is the new name in a rename.
+
+## Renaming
+When a component's name changes, a person renames it before the first build under the new name. Otherwise that name would start afresh, at any size.
+
+    import tools/ratchet { Budgets, Renaming }
+
+    test "a budget follows a rename" {
+      var budgets = Budgets.new()
+      expect budgets.evaluate("web.js", "build 1", 2000).new_budget == 2040
+
+      budgets.rename("web.js", "main.js", Renaming { person: "Ann", reason: "New bundler" })
+      expect budgets.is_retired("web.js") and budgets.budget("main.js") == 2040
+      expect not budgets.evaluate("main.js", "build 2", 5000).passed()
+    }
+
+The old name is retired, and keeps its budget and its history. The new name takes that budget, and gets one `:renamed` entry, with the `person`, the `reason`, the `old_name` and the `budget`. Afterward neither name has an open exception. No history is copied, so a policy has no recent sizes for a name that's never been measured, and the one below wouldn't doubt a drop in its first build.
+
+The new name may be unknown, and then goes last among the names. It may also be a retired component's, as when a rename is reverted. That one comes back at once, and keeps its place and its history.
+
+| Refusal | Why |
+|-|-|
+| `:unknown_component`, `:already_retired` | The old name is unknown, or retired. |
+| `:blank_person`, `:blank_reason` | The person or the reason is blank. |
+| `:new_name_in_use` | The new name has a budget and isn't retired. |
+| `:new_name_has_lower_budget` | The new name was retired with a lower budget than the old name has, and only an exception can raise that. Record one for the new name, with a limit of at least the old name's budget, and rename again. |
 
 ## Policies
 The default policy leaves a headroom of 2%, rounded up, and flags nothing, so a broken build that measures 0 tightens its budget to 0. To guard against that, pass your own. It's given a `Review`, with the component's `name`, `size`, `budget` and `history`, and answers `:headroom(bytes)` or `:suspicious(why)`.
@@ -94,15 +120,15 @@ Print the report's `text()`, and fail the job unless it `passed`. Jobs on one ma
 
 Builds count in the order that they're evaluated, so an older commit that's evaluated late can tighten a budget that a newer one needs. To try such a commit, or a branch that may never be merged, evaluate it and don't save.
 
-Loading replays each history, and refuses an entry that the rules wouldn't have made. It can't tell if a history was cut short or consistently rewritten, or whether a person is who they say, so control who may write the file.
+Loading replays each history, and refuses an entry that the rules wouldn't have made. It can't tell if a history was cut short or consistently rewritten, whether a rename's entry matches the old name's history, or whether a person is who they say, so control who may write the file.
 
-An old file, which was saved before tightenings lowered limits, loads as it did. An exception that's open in it has its recorded limit, and only later tightenings lower that. Every file that's saved now has the field `old_entries`, which counts the entries of each history that came from an old file. Earlier versions of this package refuse that field, and no version from before whole builds reads a retirement or a set-aside entry. So upgrade all the jobs that share a file together.
+An old file, which was saved before tightenings lowered limits, loads as it did. An exception that's open in it has its recorded limit, and only later tightenings lower that. Every file that's saved now has the field `old_entries`, which counts the entries of each history that came from an old file. Earlier versions of this package refuse that field, no version from before whole builds reads a retirement or a set-aside entry, and none from before renames reads a rename's. So upgrade all the jobs that share a file together.
 
 ## What's proved
 These hold for every size and every length of history, and whatever a policy answers. In this first list, a build is one size that's judged alone.
 - A budget rises only if that component's history already has an open exception, with a person and a reason, and never above its limit. The rise closes the exception.
 - A build that tightens a budget lowers an open exception's limit by exactly as many bytes, and leaves its person and reason. Any other build leaves it as it was, or uses it up. An exception that's just been recorded has its own limit.
-- A first budget is exactly the size plus the headroom. So is a raised one, unless the limit is lower. A flagged build gets no headroom.
+- A first budget that a build sets is exactly the size plus the headroom. So is one that it raises, unless the limit is lower. A flagged build gets no headroom.
 - A build that fits never raises its budget. It leaves the lower of the old budget and its size plus the headroom, or the old budget if it's flagged.
 - A build that exceeds its budget never tightens it, and passes exactly when an open exception's limit covers it.
 - A build passes exactly when it fits the budget that it leaves, and its verdict is the one in the table above.
@@ -121,8 +147,16 @@ Of whole builds and retiring:
 - The policy is asked once for each size, in order, and is shown the component as it was before the build. Its answers are the ones that are used, and the call fails exactly when it does.
 - A report has one line for each measured or missing component, in the order described, with its true outcome, size, advice and budgets.
 - Retiring is refused exactly when the component is unknown or already retired, or the person or the reason is blank. It keeps the budget and the names, and closes the open exception. Since no method raises a budget without one, it takes a new exception to come back with more.
-- A retired component comes back exactly when it passes alone, or is measured in a whole build that passes.
+- A retired component comes back exactly when it passes alone, is measured in a whole build that passes, or is the new name in a rename.
 - No file loads with a retirement that would have been refused, or with a set-aside entry for a component that had no budget or would have exceeded it.
+
+Of renaming:
+- A rename is refused exactly in the cases in the table above, and then changes nothing. One that goes through touches only its two names.
+- The old name is retired with that person and reason, and keeps its budget. The new name has exactly that budget, isn't retired, and gets one entry with the person, the reason, the old name and the budget. Neither has an open exception.
+- An unknown new name goes last among the names, and a retired one keeps its place.
+- A rename raises a retired component's budget only within the limit of that component's own open exception.
+- Whatever builds follow, each judged alone, nothing larger than the old name's budget passes under the new name until a person acts again.
+- No file loads with a rename's entry that has a blank person or reason, names its own component, follows a budget that isn't retired, or raises one past what an exception allows.
 
 The claims are in ratchet.stet and whole_build.stet, those about files are in saved.stet and component.stet, and those about several calls are in proved.stet.
 
@@ -135,6 +169,6 @@ The claims are in ratchet.stet and whole_build.stet, those about files are in sa
 
 **Checked by the compiler:** a policy can't edit the history, or write or remove a file. test/misuse.sh checks that such programs are still refused.
 
-**Only tested:** a report's text, that a whole build that passes saves the very same file as judging each size in turn, that the saved format stays the same, that every old file still loads, which reason a refusal or a load error gives, and that the example above keeps jobs apart. Generated runs, which have whole builds and retirements and may start from an old file, are also compared with a plain model. test/large.stet saves and loads 200,000 entries, and test/long_histories.stet checks that judging a whole build doesn't slow down as histories grow. Saving and loading do take longer.
+**Only tested:** a report's text, that a whole build that passes saves the very same file as judging each size in turn, that the saved format stays the same, that every old file still loads, which reason a refusal or a load error gives, and that the example above keeps jobs apart. Generated runs, which have whole builds, retirements and renames and may start from an old file, are also compared with a plain model. test/large.stet saves and loads 200,000 entries and 42,000 renames, and test/long_histories.stet checks that judging a whole build doesn't slow down as histories grow. Saving and loading do take longer.
 
 **Checked at run time:** a size or a limit outside 0 to 2^56, or a percent outside 0 to 100, is a caller's mistake, which panics. So convert outside numbers with `Size.of`.
