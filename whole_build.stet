@@ -80,6 +80,11 @@ pub fn judge(
     if line.outcome == :judged(:exceeded) { exceeded.push(line) } else { rest.push(line) }
   }
 
+  // Without this step, the claim about the report's lines needs the prover's longer search.
+  prove every line in missing {
+    is_true(line, before.get(line.name), components.get(line.name), measured.get(line.name))
+  }
+
   Report { build, passed, lines: exceeded + missing + rest }
 }
 
