@@ -125,47 +125,51 @@ Loading replays each history, and refuses an entry that the rules wouldn't have 
 An old file, which was saved before tightenings lowered limits, loads as it did. An exception that's open in it has its recorded limit, and only later tightenings lower that. Every file that's saved now has the field `old_entries`, which counts the entries of each history that came from an old file. Earlier versions of this package refuse that field, no version from before whole builds reads a retirement or a set-aside entry, and none from before renames reads a rename's. So upgrade all the jobs that share a file together.
 
 ## What's proved
-These hold for every size and every length of history, and whatever a policy answers. In this first list, a build is one size that's judged alone.
+These hold for every size and every length of history, and whatever a policy answers. Each name has a budget of its own, so savings made after a rename don't tighten the old name's budget, and a build that uses the old name again can spend them.
+
+Of exceptions, saving, and builds of one size that's judged alone:
 - A budget rises only if that component's history already has an open exception, with a person and a reason, and never above its limit. The rise closes the exception.
-- A build that tightens a budget lowers an open exception's limit by exactly as many bytes, and leaves its person and reason. Any other build leaves it as it was, or uses it up. An exception that's just been recorded has its own limit.
-- A first budget that a build sets is exactly the size plus the headroom. So is one that it raises, unless the limit is lower. A flagged build gets no headroom.
+- A build that tightens a budget lowers an open exception's limit by exactly as many bytes, and leaves its person and reason. Any other build leaves it as it was, or uses it up. A new exception starts at the limit that its person gave.
+- A first build sets the budget to exactly its size plus the headroom. So does a build that raises it, unless the exception's limit is lower. If either is flagged, it gets no headroom.
 - A build that fits never raises its budget. It leaves the lower of the old budget and its size plus the headroom, or the old budget if it's flagged.
 - A build that exceeds its budget never tightens it, and passes exactly when an open exception's limit covers it.
-- A build passes exactly when it fits the budget that it leaves, and its verdict is the one in the table above.
+- A build passes exactly when it fits the budget that it leaves, and its verdict is the one in the table of verdicts.
 - Each evaluation, exception, withdrawal and retirement adds one entry to the history, and no method changes or removes one. A call that fails changes nothing, and no call touches a component that it doesn't name.
 - A policy is asked once for each evaluation. It's shown the right name, size and budget, and the component's whole history, and its answer is the one that's used. If none is passed, the headroom is 2%. `recent_sizes`, `percent_headroom` and `default_policy` give exactly what's described.
 - Loading what was saved never gives anything but the same components, in the same order, with the same histories, budgets, open exceptions and retirements.
-- Any file that loads gives just the histories that are written in it, and in each of them an exception accounts for every rise. Its limit is the lowered one, apart from savings in entries that the file says are old. An exception that's open in an old file loads with a limit that's recorded in its history.
+- Any file that loads gives just the histories that are written in it, and in each of them every rise is within an open exception's limit. Savings lower that limit as usual, unless they're in entries that the file marks as old.
+- An exception that's open in an old file loads with a limit that a person recorded in that history.
 - Once a component has a budget, no run of builds lets it grow past that budget, even if the run saves and loads between builds. If an exception was open when the run began, the ceiling is its limit instead.
 - All that a budget rises in such a run adds up to no more than the bytes that its open exception allowed when the run began, whatever savings come between.
 
 Of whole builds and retiring:
 - A whole build passes exactly when no component is missing, and each size is new, within its budget or within its open exception's limit.
-- One that fails changes nothing but histories. Every budget, open exception and retirement, and the list of names, is as it was. A size that exceeds gets its usual entry, each other size with a budget gets one that sets it aside, and no other component is touched.
-- One that passes has measured every component that isn't retired, and each size fits the budget that it leaves. Each gets one entry, with the verdict and the budget of the rule that `evaluate` uses, and new names are added in the order given.
-- A whole build raises a budget only within an open exception's limit, which closes the exception. One that stays open allows just as many bytes as it did.
+- A whole build that fails changes nothing but histories. Every budget, open exception and retirement, and the list of names, is as it was. A size that exceeds gets its usual entry, each other size with a budget gets one that sets it aside, and no other component is touched.
+- A whole build that passes has measured every component that isn't retired, and each size fits the budget that it leaves. Each gets one entry, with the verdict and the budget that it would get alone, and new names are added in the order given.
+- A whole build raises a budget only within an open exception's limit, which closes the exception. An exception that stays open allows just as many bytes of growth as it did.
 - The policy is asked once for each size, in order, and is shown the component as it was before the build. Its answers are the ones that are used, and the call fails exactly when it does.
 - A report has one line for each measured or missing component, in the order described, with its true outcome, size, advice and budgets.
-- Retiring is refused exactly when the component is unknown or already retired, or the person or the reason is blank. It keeps the budget and the names, and closes the open exception. Since no method raises a budget without one, it takes a new exception to come back with more.
+- Retiring is refused exactly when the component is unknown or already retired, or the person or the reason is blank. It keeps the budget and the names, and closes the open exception. So the component needs a new exception to come back with a higher budget.
 - A retired component comes back exactly when it passes alone, is measured in a whole build that passes, or is the new name in a rename.
 - No file loads with a retirement that would have been refused, or with a set-aside entry for a component that had no budget or would have exceeded it.
 
 Of renaming:
-- A rename is refused exactly in the cases in the table above, and then changes nothing. One that goes through touches only its two names.
+- A rename is refused exactly in the cases in the table of refusals, and then changes nothing. A rename that goes through touches only its two names.
 - The old name is retired with that person and reason, and keeps its budget. The new name has exactly that budget, isn't retired, and gets one entry with the person, the reason, the old name and the budget. Neither has an open exception.
 - An unknown new name goes last among the names, and a retired one keeps its place.
 - A rename raises a retired component's budget only within the limit of that component's own open exception.
 - Whatever builds follow, each judged alone, nothing larger than the old name's budget passes under the new name until a person acts again.
-- No file loads with a rename's entry that has a blank person or reason, names its own component, follows a budget that isn't retired, or raises one past what an exception allows.
+- No file loads with a rename's entry that has a blank person or reason, names its own component, follows a budget that isn't retired, or raises one past what an exception allows. Its budget isn't checked against the old name's, so an edited file can give a new name any budget.
 
 The claims are in ratchet.stet and whole_build.stet, those about files are in saved.stet and component.stet, and those about several calls are in proved.stet.
 
 **Where the proofs stop.**
+- A report's lines, the order of new names, and a whole build's exact verdicts and budgets are proved of an inner function, `whole_build.judge`. That `evaluate_build` passes them on unchanged is only tested.
 - A saved file is proved to load as long as it has no escape for half a surrogate pair, such as a lone `\ud83d`. That `to_json` never writes one is only tested, on every Unicode character, since Stet's `json.pretty` doesn't claim it. Such a file would be refused, and not misread.
-- They go from the text that `to_json` returns to the text that `from_json` is given. Keeping that text safe and current is up to you.
+- The proofs about saving go from the text that `to_json` returns to the text that `from_json` is given. Keeping that text safe and current is up to you.
 - `evaluate` and `evaluate_build` are proved for policies that give any answer or fail. A policy that panics or never returns is outside the proofs.
 - That history only grows is proved of methods, and a plain function could go around it. So test/interface.sh lists the package's public functions, and fails on any other until a person has checked it and added it.
-- They assume the claims of Stet's standard library, which includes its JSON.
+- All the proofs assume the claims of Stet's standard library, which includes its JSON.
 
 **Checked by the compiler:** a policy can't edit the history, or write or remove a file. test/misuse.sh checks that such programs are still refused.
 
