@@ -19,3 +19,23 @@ Each of these follows the ticket, README.md or NOTES.md, but could hurt a user. 
 
 ### What's called proved
 Three slips were planted, in copies. Changing the budgets when a policy fails was refused by `stet prove`, in both `evaluate` and `evaluate_build`. Making `evaluate_build` return a report with no lines left all 117 claims proved, though 16 tests failed. The claims about a report's lines, the order of new names and the exact budgets that a whole build sets are on `whole_build.judge`, and `evaluate_build` doesn't repeat them.
+
+## 2027-01-07, of 2b98b58: no bug found
+This second review looked where the one above didn't. It used callers that aren't committed, mostly a command built around README's way of saving.
+- 40,000 saved files each had one or two fields or entries removed, moved, copied or given a wrong type or an extreme number. A loader written for this review agreed on all of them: 33,500 were refused with no panic, and 6,500 loaded with the same budgets, limits and retirements.
+- A file that was replaced or overwritten during a build was read again, and the build was judged by the new one. One that was removed or cut short meanwhile gave an error, as did an empty file, a folder and a dangling link. A write that failed partway left the file as it was.
+- In 2,306 pairs of branches that each changed the file, no plain git merge that loaded had lost an entry.
+- Fifteen more ways for a policy to change the disk don't compile, such as through an open file or folder, a lock, a link, a task or a cleanup. Nor can an importer add a method to `Budgets`, reach its inner modules or decode one from JSON by itself.
+- A chain of 100,000 renames, as many rounds of exceptions and retirements, 100,000 missing components and megabytes of escapes each took under a second. `recent_sizes` goes back over every failed build, but that took under a millisecond a call with 100,000 in a row.
+- `stet release` passes in the package and in a program that adds it, and so does `stet prove deps` there.
+
+### For the owner to decide
+These add to the six above, and have the same start. None goes against a ticket, README.md or NOTES.md.
+
+7. **Recording an exception twice, or a moment late, hands savings back.** After the start, Ann's exception for a has a limit of 1,100, and a build with a at 400 lowers that to 488. If the job that recorded it is rerun, the limit is 1,100 again, and a at 1,090 raises the budget from 408 to 1,100. The same happens if that build is saved just before her exception is. She approved 80 bytes and 692 were spent, since the call isn't told which budget she saw.
+8. **Any excess uses up an exception, even one from an unrelated commit.** After the start, record one for a with a limit of 1,500. A build with a at 1,021 raises the budget to 1,042 and closes it, so the feature that it was for, at 1,400, is 358 over.
+9. **A new name passes at any size, with nobody's say.** After the start, a whole build of a 1,000, b 2,000 and c 900,000 passes. So growth that goes into a new chunk is never refused, unless the tooling looks for `:started`.
+10. **README doesn't warn against merging the file in git.** Of the 2,306 merges, 2,002 had conflicts, and 11 had none but gave a file that doesn't load, as when both branches added one name. That stops every job until someone edits it. One `--union` merge lost a build silently: from an empty file, one branch judged a at 1,100 and d at 1,000, the other judged a at 1,000 under the same label, and the merge left a's budget at 1,122, not 1,020.
+11. **Jobs that share the file by a hard link part ways without warning.** After the start, one tightens a to 510, and the other then passes a at 1,000. README only promises this for symbolic links.
+12. **A job that's suspended while it saves holds up all the others,** since README's example waits without a limit. The one that waits does log why, and lost nothing when the first resumed.
+13. **Two names can't be swapped without an exception,** though nothing grows. After the start, renaming a to t works, but b to a is then refused. This is NOTES.md's open question in another form.
