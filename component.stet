@@ -52,6 +52,7 @@ pub type Refusal =
   | already_retired
   | new_name_in_use
   | new_name_has_lower_budget
+  | already_recorded
 
 Refusal is Shown {
   fn text(self) -> Text {
@@ -65,6 +66,7 @@ Refusal is Shown {
       :new_name_in_use => "the new name has a budget and isn't retired"
       :new_name_has_lower_budget =>
         "the new name was retired with a lower budget, and no exception for it allows this one"
+      :already_recorded => "the exception is already recorded"
     }
   }
 }
