@@ -48,6 +48,10 @@ pub type Budgets { components: Map<Text, Component> }
   }
 
   claim every pub method {
+    every name: Text { gains_allowance_only_by_new_exception(name, old self, self) }
+  }
+
+  claim every pub method {
     every name: Text { retirement_is_explained(name, old self, self) }
   }
 
@@ -285,7 +289,8 @@ pub fn Budgets.record_exception(edit self, name: Str, exception: Exception) fail
     == ((old self).budget(name) is some(budget)
       and exception.limit > budget
       and not exception.person.is_blank()
-      and not exception.reason.is_blank())
+      and not exception.reason.is_blank()
+      and not (old self).history(name).has(:exception_recorded(exception)))
 
   claim if succeeds {
     @open_exception(name) == exception
@@ -413,6 +418,15 @@ spec fn rises_only_by_exception(name: Str, before: Budgets, after: Budgets) -> B
     and component.was_recorded(before.history(name), exception)
     and not exception.person.is_blank()
     and not exception.reason.is_blank()
+}
+
+// If a component may grow by more bytes than before, a person has just given an exception that its
+// history didn't have. So no call, however often it's repeated, restores bytes that are gone.
+spec fn gains_allowance_only_by_new_exception(name: Str, before: Budgets, after: Budgets) -> Bool {
+  if allowance(name, after) <= allowance(name, before) { return true }
+  after.history(name).last() is some(:exception_recorded(given))
+    and after.open_exception(name) == given
+    and not before.history(name).has(:exception_recorded(given))
 }
 
 // A component is only retired by a new entry that says so, and only comes back by a build that

@@ -6,13 +6,14 @@ import ratchet { Advice, Budgets, Exception, Renaming, Retirement, Withdrawal }
 // Few names and small numbers, so that steps often meet and often tie.
 type Name = web | cli
 type Small = Int where 0 <= it <= 12
+type Reason = maps | fonts
 
 data Measured { size: Small, headroom: Small? }  // A size that's in doubt has no headroom.
 
 type Step =
   | build(Name, size: Small, headroom: Small)
   | doubted_build(Name, size: Small)
-  | allow(Name, limit: Small)
+  | allow(Name, Reason, limit: Small)
   | withdraw(Name)
   | retire(Name)
   | rename(old_name: Name, new_name: Name)
@@ -24,7 +25,10 @@ data Model {
   limit: Int? = none,
   entries: Int = 0,
   is_retired: Bool = false,
-  lowers_limits: Bool = true,  // The package that saved old files didn't.
+  given: List<(Reason, Int)> = [],  // Every exception that was recorded.
+
+  // The package that saved old files didn't lower limits, or refuse an exception that it had.
+  is_old: Bool = false,
 }
 
 // Returns whether the build passes. A build that's in doubt has no headroom.
@@ -35,7 +39,7 @@ fn Model.build(edit self, size: Int, headroom: Int?) -> Bool {
     (none, _) => @budget = roomy
     (some(budget), _) if size <= budget => if headroom is not none and roomy < budget {
       @budget = roomy
-      if @lowers_limits { @limit = @limit.map(limit => limit - (budget - roomy)) }
+      if not @is_old { @limit = @limit.map(limit => limit - (budget - roomy)) }
     }
     (_, some(limit)) if size <= limit => {
       @budget = min(limit, roomy)
@@ -48,8 +52,10 @@ fn Model.build(edit self, size: Int, headroom: Int?) -> Bool {
   true
 }
 
-fn Model.allow(edit self, limit: Int) -> Bool {
+fn Model.allow(edit self, reason: Reason, limit: Int) -> Bool {
   if not (@budget is some(budget) and limit > budget) { return false }
+  if not @is_old and @given.has((reason, limit)) { return false }
+  @given.push((reason, limit))
   @limit = limit
   @entries += 1
   true
@@ -79,7 +85,7 @@ fn model_rename(edit models: [Model; 2], old_name: Name, new_name: Name) -> Bool
     if not target.is_retired or not is_allowed { return false }
   }
 
-  models[Int(new_name)] = Model { budget, entries: target.entries + 1 }
+  models[Int(new_name)] = Model { budget, entries: target.entries + 1, given: target.given }
   models[Int(old_name)] = source
   true
 }
@@ -126,8 +132,8 @@ fn whole_build(edit budgets: Budgets, sizes: Map<Name, Measured>) -> (Bool, List
 
 fn name_of(text: Str) -> Name { Name.from_name(text) else panic("no step has this name") }
 
-fn allow(edit budgets: Budgets, name: Name, limit: Size) -> Bool {
-  exception = Exception { person: "Ann", reason: "maps", limit }
+fn allow(edit budgets: Budgets, name: Name, reason: Reason, limit: Size) -> Bool {
+  exception = Exception { person: "Ann", reason: reason.name, limit }
   budgets.record_exception(name.name, exception) catch _ { return false }
   true
 }
@@ -166,8 +172,8 @@ fn expect_agreement(edit budgets: Budgets, edit models: [Model; 2], steps: [Step
         expected = models[Int(name)].build(size, none)
         expect build(edit budgets, name, size, :suspicious("odd")) == expected
       }
-      :allow(name, limit) =>
-        expect allow(edit budgets, name, limit) == models[Int(name)].allow(limit)
+      :allow(name, reason, limit) =>
+        expect allow(edit budgets, name, reason, limit) == models[Int(name)].allow(reason, limit)
       :withdraw(name) => expect withdraw(edit budgets, name) == models[Int(name)].withdraw()
       :retire(name) => expect retire(edit budgets, name) == models[Int(name)].retire()
       :rename(old_name, new_name) => {
@@ -211,7 +217,7 @@ test "any steps after a rename agree with the model" (
   opening: List<Step> = [
     :build(:web, kept, 0),
     :retire(:web),
-    :allow(:web, limit),
+    :allow(:web, :maps, limit),
     :build(:cli, size, 0),
   ]
 
@@ -243,14 +249,15 @@ fn Model.old_build(edit self, size: Int, headroom: Int?) -> Text {
 // Takes the steps by the old rules, and returns the file that the package then saved.
 fn old_file(edit models: [Model; 2], steps: [Step]) -> Text {
   var histories = Map<Name, List<Text>>()
-  for edit model in models { model.lowers_limits = false }
+  for edit model in models { model.is_old = true }
   for step in steps {
     (name, entry) = match step {
       :build(name, size, headroom) => (name, models[Int(name)].old_build(size, headroom))
       :doubted_build(name, size) => (name, models[Int(name)].old_build(size, none))
-      :allow(name, limit) => {
-        if not models[Int(name)].allow(limit) { continue }
-        (name, `{"exception_recorded":{"person":"Ann","reason":"maps","limit":` + "{limit}}}")
+      :allow(name, reason, limit) => {
+        if not models[Int(name)].allow(reason, limit) { continue }
+        given = "\"reason\":\"{reason.name}\",\"limit\":{limit}"
+        (name, `{"exception_recorded":{"person":"Ann",` + "{given}}}")
       }
       :withdraw(name) => {
         if not models[Int(name)].withdraw() { continue }
@@ -264,7 +271,7 @@ fn old_file(edit models: [Model; 2], steps: [Step]) -> Text {
     histories.get_or_insert(name, []).push(entry)
   }
 
-  for edit model in models { model.lowers_limits = true }
+  for edit model in models { model.is_old = false }
   members = histories.map((name, entries) => "\"{name.name}\":[{entries.join(",")}]")
   json.pretty(`{"histories":{` + members.join(",") + "}}")
 }
@@ -276,7 +283,7 @@ test "any old file loads, and later steps agree with the model" (
   var models = [Model {}, Model {}]
 
   // An exception is open from the start, so that savings often come under one.
-  opening: List<Step> = [:build(:web, 10, 0), :allow(:web, 12)]
+  opening: List<Step> = [:build(:web, 10, 0), :allow(:web, :maps, 12)]
   var budgets = Budgets.from_json(old_file(edit models, opening + old_steps))
   expect_agreement(edit budgets, edit models, [:save_and_load] + steps)
 }
