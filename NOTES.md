@@ -23,6 +23,7 @@ A build here is one component's. A whole build is all the sizes that one call of
 15. Retiring a component and bringing it back never raises its budget without an exception.
 16. With the default policy, judging a whole build doesn't get slower as histories get longer.
 17. A rename never leaves the new name with more budget than the old one had.
+18. Recording an exception that a component's history already has changes nothing.
 
 ## Other rules
 - An exception lasts until it's used once, withdrawn or replaced, or its component is retired or is either name in a rename. One that replaces another starts at its own limit.
@@ -38,6 +39,7 @@ A build here is one component's. A whole build is all the sizes that one call of
 - A flagged build that has to set a budget, as a first build or by an exception, gets no headroom. Its verdict is still `:started` or `:raised`, and the flag is in its `advice`.
 - A budget can tighten without the size dropping, if the policy now asks for less headroom or has stopped flagging it.
 - Recording an exception doesn't move the budget, and one for a component that has never been built is refused.
+- A history that has the same exception twice still loads, and the second starts at its own limit. A rename copies no history, so the old name's exception can be recorded for the new name.
 - A person or a reason is blank if it's only whitespace or zero-width spaces. Other invisible characters, such as a direction mark, count as text.
 - Names are compared exactly, and a component is never forgotten. A build's label needn't be unique, so a rerun adds another entry.
 - `recent_sizes` is newest first, and counts flagged builds but not failed ones, nor those that were set aside.

@@ -21,7 +21,7 @@ demo/main.stet is a whole program to start from.
 |-|-|
 | `evaluate_build(build, sizes, policy)` | Judges a whole build's sizes together, and returns a `Report`. See below. |
 | `evaluate(name, build, size, policy)` | Judges one size alone, moves the budget, and returns the `Evaluation` that it adds to the history. `build` is your own label, and the policy is optional. |
-| `record_exception(name, exception)` | Lets one later build or rename raise the budget, to at most the limit. It needs a person, a reason and a limit above the budget, and replaces any exception that's still open. |
+| `record_exception(name, exception)` | Lets one later build or rename raise the budget, to at most the limit. It needs a person, a reason and a limit above the budget, and replaces any exception that's still open. A repeat is refused. |
 | `withdraw_exception(name, withdrawal)` | Closes an unused exception. It needs a person and a reason. |
 | `retire(name, retirement)` | Lets whole builds leave a component out. It needs a person and a reason. |
 | `rename(old_name, new_name, renaming)` | Retires the old name, and gives its budget to the new one. It needs a person and a reason. See below. |
@@ -38,6 +38,10 @@ demo/main.stet is a whole program to start from.
 | `:exceeded` | is too large, so `passed()` is false | stays |
 
 An exception doesn't hand savings back. When a build tightens a budget, an open exception's limit falls by the same number of bytes. Say that one allows a budget of 1,020 to reach 1,100, and a cleanup brings the budget down to 408. The limit is then 488, which is what `open_exception` reports and what builds are judged by. The history's entry still says 1,100.
+
+Nor does recording it again. An exception with exactly the same person, reason and limit as one in that component's history is refused as `:already_recorded`, whether that one is open or closed. The limit that's compared is the one that the person gave, and any other refusal comes first. A person who means it again gives a new reason.
+
+An exception counts from the budget when it's recorded. If that cleanup had come just before, the same limit would allow 692 bytes, and not 80. So just before your tooling records one, in the same update, it should check that `budget(name)` is still the budget that the person saw.
 
 ## Whole builds
 `evaluate_build` takes a label, a `Map` of sizes by name, and an optional policy. A component is *missing* if it has a budget, isn't retired and isn't measured. The build passes exactly when none is missing, and none would exceed if judged alone. It then does what `evaluate` would for each size in turn.
@@ -130,6 +134,7 @@ These hold for every size and every length of history, and whatever a policy ans
 Of exceptions, saving, and builds of one size that's judged alone:
 - A budget rises only if that component's history already has an open exception, with a person and a reason, and never above its limit. The rise closes the exception.
 - A build that tightens a budget lowers an open exception's limit by exactly as many bytes, and leaves its person and reason. Any other build leaves it as it was, or uses it up. A new exception starts at the limit that its person gave.
+- An exception is refused exactly when the component is unknown, the person or the reason is blank, the limit isn't above the budget, or the component's history already has it. No call lets a component grow by more bytes than it could before, except by recording an exception that its history didn't have.
 - A first build sets the budget to exactly its size plus the headroom. So does a build that raises it, unless the exception's limit is lower. If either is flagged, it gets no headroom.
 - A build that fits never raises its budget. It leaves the lower of the old budget and its size plus the headroom, or the old budget if it's flagged.
 - A build that exceeds its budget never tightens it, and passes exactly when an open exception's limit covers it.

@@ -284,6 +284,7 @@ pub fn default_policy(review: Review) -> Advice {
 
 // Lets the next build that exceeds this component's budget raise it, to at most the exception's
 // limit, less any savings that come first. It takes the place of any exception that's still open.
+// One that the component's history already has is refused, whether it's open or closed.
 pub fn Budgets.record_exception(edit self, name: Str, exception: Exception) fails Refusal {
   claim succeeds
     == ((old self).budget(name) is some(budget)
