@@ -2,7 +2,7 @@
 
 must not panic
 
-import ./rules { Advice, Budget, Verdict }
+import ./rules { Advice, Budget, Verdict, largest_budget }
 
 // One build of a component, and what it did to the budget.
 pub data Evaluation {
@@ -86,6 +86,7 @@ pub type Component {
   claim (@budget is none) == @history.is_empty()
   claim if @exception is some(open) { not open.person.is_blank() and not open.reason.is_blank() }
   claim if @exception is some(open) { @budget is some(budget) and budget < open.limit }
+  claim if @budget is some(budget) { budget <= largest_budget }
   claim is_lawful(@history, @old_entries)
 
   // Even in a history that was loaded from a file, an exception accounts for every rise.
@@ -262,6 +263,7 @@ spec fn may_follow(earlier: [Entry], old_entries: Int, entry: Entry) -> Bool {
     :renamed(renamed) => earlier.size >= old_entries
       and not renamed.person.is_blank()
       and not renamed.reason.is_blank()
+      and renamed.budget <= largest_budget
       and if budget is some(kept) {
         is_retired_after(earlier) and renamed.budget <= max(kept, open?.limit else 0)
       }
@@ -346,5 +348,15 @@ pub spec fn was_recorded(history: [Entry], open: Exception) -> Bool {
       and given.person == open.person
       and given.reason == open.reason
       and given.limit >= open.limit
+  }
+}
+
+// Whether this person retired a component, for this reason, when it had this budget.
+pub spec fn was_retired(history: [Entry], person: Str, reason: Str, budget: Int) -> Bool {
+  any at in 0..history.size {
+    history[at] is :retired(made)
+      and made.person == person
+      and made.reason == reason
+      and budget_after(history[..at]) == budget
   }
 }

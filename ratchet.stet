@@ -36,6 +36,9 @@ pub type Budgets { components: Map<Text, Component> }
   // An empty history, too many old entries or a rename to itself could be saved but wouldn't load.
   claim saved.are_all_built(@components)
 
+  // Even in budgets that were loaded from a file, a rename only passes on what the old name had.
+  claim saved.are_renames_backed(@components)
+
   // The earlier history is always a prefix of the later one. This claim and the next don't cover
   // a plain function, so whatever edits a Budgets has to be a method. test/interface.sh fails on
   // any new public function.

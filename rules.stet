@@ -3,6 +3,9 @@
 // A size plus a headroom, which may be more than a Size holds.
 pub type Budget = Int where it >= 0
 
+// The largest size plus the largest headroom.
+pub const largest_budget = 1 << 57
+
 // A policy's answer about a build. It only proposes, and `decide` has the last word.
 pub type Advice =
   | headroom(Size)    // How many bytes to leave free above the build's size.

@@ -2,7 +2,7 @@
 // replays them, so a file can't bring in a budget that the rules wouldn't have given.
 
 import json { Json }
-import ./component { Component, Entry, is_lawful }
+import ./component { Component, Entry, is_lawful, was_retired }
 
 data Saved {
   // Each component's count of old entries, unless it's 0. An old file, which was saved before
@@ -59,9 +59,9 @@ pub fn decode(source: [u8]) -> Map<Text, Component> fails LoadError {
     holds(source, result) and not json.has_lone_surrogate(json.unmarked(source))
   }
 
-  claim if succeeds { are_all_built(result) }
+  claim if succeeds { are_all_built(result) and are_renames_backed(result) }
   claim every written: Map<Text, Component> {
-    if holds(source, written) and are_all_built(written) {
+    if holds(source, written) and are_all_built(written) and are_renames_backed(written) {
       succeeds and have_same_histories(result, written)
     }
   }
@@ -160,6 +160,19 @@ pub spec fn are_all_built(components: Map<Text, Component>) -> Bool {
     not component.history.is_empty()
       and component.old_entries <= component.history.size
       and has_no_rename_from(component.history, name)
+  }
+}
+
+// Whether every budget that a rename gave is one that its old name was retired with, by the same
+// person and for the same reason.
+pub spec fn are_renames_backed(components: Map<Text, Component>) -> Bool {
+  every _, component in components {
+    every entry in component.history {
+      if entry is :renamed(renamed) {
+        components.get(renamed.old_name) is some(source)
+          and was_retired(source.history, renamed.person, renamed.reason, renamed.budget)
+      }
+    }
   }
 }
 
