@@ -24,6 +24,8 @@ A build here is one component's. A whole build is all the sizes that one call of
 16. With the default policy, judging a whole build doesn't get slower as histories get longer.
 17. A rename never leaves the new name with more budget than the old one had.
 18. Recording an exception that a component's history already has changes nothing.
+19. Every file that the package saves, or has ever saved, loads as it did. That leaves out one whose rename was edited by hand, even if an earlier version then loaded it and saved it again.
+20. A file loads only if each rename's entry matches a retirement in the old name's history, and no budget is above 2^57. Loading takes time in line with the file's size.
 
 ## Other rules
 - An exception lasts until it's used once, withdrawn or replaced, or its component is retired or is either name in a rename. One that replaces another starts at its own limit.
@@ -51,9 +53,10 @@ A build here is one component's. A whole build is all the sizes that one call of
 - Retiring a component adds one entry and closes its open exception. It keeps its budget, its history and its place among the names, and an exception may be recorded for it meanwhile.
 - Retiring is refused for an unknown component, a blank person, a blank reason or a component that's already retired. If several apply, the first of those is given. An unknown component isn't retired.
 - A retired component comes back only when it passes alone, is measured in a whole build that passes, or is the new name in a rename. A flagged size that passes counts.
-- Loading refuses a retirement that would have been refused, and a set-aside entry for a component that had no budget or would have exceeded it. It refuses either among the entries that a file says are old, since no old file had them. It doesn't compare one component's history with another's.
+- Loading refuses a retirement that would have been refused, and a set-aside entry for a component that had no budget or would have exceeded it. It refuses either among the entries that a file says are old, since no old file had them.
 - A rename retires the old name, with its person and reason. The new name takes the old one's budget, and gets one entry, with the person, the reason, the old name and that budget. Afterward neither has an open exception.
 - A new name that was unknown goes last among the names. One that was retired comes back at once, and keeps its place and its history. Any text can be a new name, as it can in a build.
 - A rename isn't a build. No policy is asked and no history is copied, so `recent_sizes` has only the sizes that were measured under that name, even if they're from before it was retired.
 - Renaming is refused if retiring the old name would be, if the new name has a budget and isn't retired, or if the new name's budget would rise by more than its own open exception allows. If several apply, the first of those is given. The old name's exception doesn't count.
-- Loading refuses a rename's entry that has a blank person or reason, gives its own component as the old name, follows a budget that isn't retired, raises a budget past what an open exception allows, or is among the entries that a file says are old. It doesn't look for the old name, or check the budget against that name's.
+- Loading refuses a rename's entry that has a blank person or reason, gives its own component as the old name, follows a budget that isn't retired, raises a budget past what an open exception allows, or is among the entries that a file says are old.
+- A rename's entry that matches no retirement, or whose budget is above 2^57, is refused as breaking the rules, at that entry of the new name's history. Any of the old name's retirements will do, even if it has come back since, and one may match several entries.

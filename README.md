@@ -124,7 +124,7 @@ Print the report's `text()`, and fail the job unless it `passed`. Jobs on one ma
 
 Builds count in the order that they're evaluated, so an older commit that's evaluated late can tighten a budget that a newer one needs. To try such a commit, or a branch that may never be merged, evaluate it and don't save.
 
-Loading replays each history, and refuses an entry that the rules wouldn't have made. It can't tell if a history was cut short or consistently rewritten, whether a rename's entry matches the old name's history, or whether a person is who they say, so control who may write the file.
+Loading replays each history, and refuses an entry that the rules wouldn't have made. A rename's entry needs a retirement in the old name's history, with the same person and reason, made when that name had the entry's budget. No budget may be above 2^57, the most that a build can set. Loading can't tell if a history was cut short or consistently rewritten, or whether a person is who they say, so control who may write the file.
 
 An old file, which was saved before tightenings lowered limits, loads as it did. An exception that's open in it has its recorded limit, and only later tightenings lower that. Every file that's saved now has the field `old_entries`, which counts the entries of each history that came from an old file. Earlier versions of this package refuse that field, no version from before whole builds reads a retirement or a set-aside entry, and none from before renames reads a rename's. So upgrade all the jobs that share a file together.
 
@@ -164,7 +164,8 @@ Of renaming:
 - An unknown new name goes last among the names, and a retired one keeps its place.
 - A rename raises a retired component's budget only within the limit of that component's own open exception.
 - Whatever builds follow, each judged alone, nothing larger than the old name's budget passes under the new name until a person acts again.
-- No file loads with a rename's entry that has a blank person or reason, names its own component, follows a budget that isn't retired, or raises one past what an exception allows. Its budget isn't checked against the old name's, so an edited file can give a new name any budget.
+- No file loads with a rename's entry that has a blank person or reason, names its own component, follows a budget that isn't retired, or raises one past what an exception allows.
+- In any file that loads, and after any call, each rename's entry matches a retirement in the old name's history, in its person, its reason and the budget at the time. No component's budget is above 2^57.
 
 The claims are in ratchet.stet and whole_build.stet, those about files are in saved.stet and component.stet, and those about several calls are in proved.stet.
 

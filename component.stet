@@ -183,7 +183,7 @@ pub fn Component.check_can_retire(self, retirement: Retirement) fails Refusal {
 
 // Makes this component the new name in a rename.
 pub fn Component.take_over(edit self, take renamed: Renamed) fails Refusal {
-  require not @is_next_entry_old()
+  require not @is_next_entry_old() and renamed.budget <= largest_budget
 
   check_not_blank(renamed.person, renamed.reason)
   @check_can_take_over(renamed.budget)
@@ -218,13 +218,42 @@ pub fn Component.replay(edit self, entry: Entry) -> Bool {
       if not @can_set_aside(aside) { return false }
       @set_aside(aside)
     }
-    :renamed(renamed) => @take_over(renamed) catch _ { return false }
+    :renamed(renamed) => {
+      if renamed.budget > largest_budget { return false }
+      @take_over(renamed) catch _ { return false }
+    }
   }
 
   true
 }
 
 fn Component.is_next_entry_old(self) -> Bool { @history.size < @old_entries }
+
+// Who retired a component and why, and the budget that it had then.
+pub data RetiredWith { person: Text, reason: Text, budget: Budget }
+
+// The retirements in a saved history, which needn't have been replayed yet.
+pub fn retirements_in(history: [Entry]) -> Set<RetiredWith> {
+  claim every made: RetiredWith {
+    result.has(made) == was_retired(history, made.person, made.reason, made.budget)
+  }
+
+  var retirements = Set<RetiredWith>(), budget: Budget? = none
+  for at, entry in history {
+    invariant budget == budget_after(history[..at])
+
+    match entry {
+      :evaluated(evaluation) => budget = evaluation.new_budget
+      :renamed(renamed) => budget = renamed.budget
+      :retired(Retirement { person, reason }) => if budget is some(kept) {
+        retirements.add(RetiredWith { person, reason, budget: kept })
+      }
+      :exception_recorded(_) | :exception_withdrawn(_) | :set_aside(_) => {}
+    }
+  }
+
+  retirements
+}
 
 fn check_not_blank(person: Str, reason: Str) fails Refusal {
   if person.is_blank() { fail :blank_person }

@@ -2,7 +2,9 @@
 // replays them, so a file can't bring in a budget that the rules wouldn't have given.
 
 import json { Json }
-import ./component { Component, Entry, is_lawful, was_retired }
+import ./component {
+  Component, Entry, Renamed, RetiredWith, is_lawful, retirements_in, was_retired,
+}
 
 data Saved {
   // Each component's count of old entries, unless it's 0. An old file, which was saved before
@@ -19,6 +21,16 @@ fn Saved.old_entries_of(self, name: Str) -> Size {
 }
 
 fn Saved.entries_of(self, name: Str) -> Size { @histories.get(name)?.size else 0 }
+
+// Each name's retirements. They're gathered once, since searching the old name's history for each
+// rename would take quadratic time.
+type Retirements = Map<Text, Set<RetiredWith>>
+
+fn Saved.retirements(self) -> Retirements {
+  var retirements = Retirements()
+  for name, history in @histories { retirements[name] = retirements_in(history) }
+  retirements
+}
 
 // Why saved budgets weren't loaded.
 pub type LoadError =
@@ -79,6 +91,7 @@ pub fn decode(source: [u8]) -> Map<Text, Component> fails LoadError {
   // A field that was skipped here would be missing from the history after the next save.
   saved = json.decode_strict<Saved>(source) catch e { fail :malformed("{e}") }
   check_old_entries(saved)
+  retirements = saved.retirements()
   var components = Map<Text, Component>()
   for name, history in saved.histories {
     invariant components.size + _rest.size() == saved.histories.size
@@ -88,7 +101,7 @@ pub fn decode(source: [u8]) -> Map<Text, Component> fails LoadError {
         and saved.old_entries_of(loaded) == component.old_entries
     }
 
-    components[name] = rebuild(name, history, saved.old_entries_of(name))
+    components[name] = rebuild(name, history, saved.old_entries_of(name), retirements)
   }
 
   prove has_histories_of(saved, components)
@@ -105,11 +118,16 @@ fn check_old_entries(saved: Saved) fails LoadError {
   }
 }
 
-fn rebuild(name: Str, history: [Entry], old_entries: Size) -> Component fails LoadError {
+fn rebuild(name: Str, history: [Entry], old_entries: Size, retirements: Retirements) -> Component
+    fails LoadError {
   claim succeeds
     == (not history.is_empty()
       and is_lawful(history, old_entries)
-      and has_no_rename_from(history, name))
+      and has_no_rename_from(history, name)
+      and every entry in history {
+        if entry is :renamed(renamed) { is_backed(renamed, retirements) }
+      })
+
   claim if succeeds {
     result.history == history and result.old_entries == old_entries
   }
@@ -117,12 +135,22 @@ fn rebuild(name: Str, history: [Entry], old_entries: Size) -> Component fails Lo
   if history.is_empty() { fail :empty_history(name) }
   var component = Component.new(old_entries)
   for index, entry in history {
-    // A component doesn't know its own name, so replaying can't catch this.
-    if entry is :renamed(renamed) and renamed.old_name == name { fail :breaks_rules(name, index) }
+    // A component doesn't know its own name, or another's history, so replaying can't catch these.
+    if entry is :renamed(renamed) {
+      if renamed.old_name == name or not is_backed(renamed, retirements) {
+        fail :breaks_rules(name, index)
+      }
+    }
+
     if not component.replay(entry) { fail :breaks_rules(name, index) }
   }
 
   component
+}
+
+fn is_backed(renamed: Renamed, retirements: Retirements) -> Bool {
+  Renamed { person, reason, old_name, budget } = renamed
+  retirements.get(old_name) is some(made) and made.has(RetiredWith { person, reason, budget })
 }
 
 spec fn has_no_rename_from(history: [Entry], name: Str) -> Bool {

@@ -211,13 +211,24 @@ fn renamed(budget: Int) -> Text {
   `{"renamed":{"person":"Ann","reason":"bundler","old_name":"app","budget":` + "{budget}}}"
 }
 
+// A file in which web has these entries, and app was retired with this budget, to be renamed.
+fn file_with_app(budget: Int, entries: [Str]) -> Text {
+  built = `{"evaluated":{"build":"b1","size":0,"advice":{"headroom":`
+    + "{budget}},"
+    + `"verdict":"started","new_budget":`
+    + "{budget}}}"
+
+  app = `"app":[` + built + "," + retired.replace("merged", "bundler") + "]"
+  `{"old_entries":{},"histories":{"web":[` + entries.join(",") + "],{app}}}"
+}
+
 test "a rename's entry loads and saves, sets the budget, and leaves no exception or retirement" {
   (source, budget) = each(
-    (file_of([renamed(2040)]), 2040),
-    (file_of([started, retired, renamed(0)]), 0),
-    (file_of([started, retired, renamed(1020)]), 1020),
-    (file_of([started, retired, allowed, renamed(500)]), 500),
-    (file_of([started, retired, allowed, renamed(1100)]), 1100),
+    (file_with_app(2040, [renamed(2040)]), 2040),
+    (file_with_app(0, [started, retired, renamed(0)]), 0),
+    (file_with_app(1020, [started, retired, renamed(1020)]), 1020),
+    (file_with_app(500, [started, retired, allowed, renamed(500)]), 500),
+    (file_with_app(1100, [started, retired, allowed, renamed(1100)]), 1100),
   )
 
   budgets = Budgets.from_json(source)
@@ -226,15 +237,17 @@ test "a rename's entry loads and saves, sets the budget, and leaves no exception
 }
 
 test "a rename's entry that the rules wouldn't have made is refused" {
+  plain = file_with_app(1020, [renamed(1020)])
+  from_web = renamed(1020).replace("app", "web")
   (source, index) = each(
-    (file_of([renamed(1020).replace("Ann", " ")]), 0),
-    (file_of([renamed(1020).replace("bundler", "")]), 0),
-    (file_of([renamed(1020).replace("app", "web")]), 0),
-    (file_of([started, retired, renamed(1020).replace("app", "web")]), 2),
-    (file_of([started, renamed(1020)]), 1),
-    (file_of([renamed(1020), renamed(1020)]), 1),
-    (file_of([renamed(1020)]).replace(`"old_entries":{},`, ""), 0),
-    (file_of([renamed(1020)]).replace(`{},`, `{"web":1},`), 0),
+    (plain.replace("Ann", " "), 0),
+    (plain.replace("bundler", ""), 0),
+    (file_of([from_web]), 0),
+    (file_of([started, retired.replace("merged", "bundler"), from_web]), 2),
+    (file_with_app(1020, [started, renamed(1020)]), 1),
+    (file_with_app(1020, [renamed(1020), renamed(1020)]), 1),
+    (plain.replace(`"old_entries":{},`, ""), 0),
+    (plain.replace(`{},`, `{"web":1},`), 0),
   )
 
   expect Budgets.from_json(source) fails LoadError.breaks_rules("web", index)
@@ -243,16 +256,16 @@ test "a rename's entry that the rules wouldn't have made is refused" {
 
 test "a rename's entry can't raise a budget past what an open exception allows" {
   (source, index) = each(
-    (file_of([started, retired, renamed(1021)]), 2),
-    (file_of([started, allowed, retired, renamed(1021)]), 3),
-    (file_of([started, retired, allowed, renamed(1101)]), 3),
+    (file_with_app(1021, [started, retired, renamed(1021)]), 2),
+    (file_with_app(1021, [started, allowed, retired, renamed(1021)]), 3),
+    (file_with_app(1101, [started, retired, allowed, renamed(1101)]), 3),
   )
 
   expect Budgets.from_json(source) fails LoadError.breaks_rules("web", index)
 }
 
 test "the entries after a rename's are checked against the budget that it gave" {
-  expect Budgets.from_json(file_of([renamed(1020), tightened])).budget("web") == 408
-  source = file_of([renamed(1019), each(started, tightened, set_aside(1020))])
+  expect Budgets.from_json(file_with_app(1020, [renamed(1020), tightened])).budget("web") == 408
+  source = file_with_app(1019, [renamed(1019), each(started, tightened, set_aside(1020))])
   expect Budgets.from_json(source) fails LoadError.breaks_rules("web", 1)
 }
