@@ -181,7 +181,9 @@ pub fn Budgets.evaluate<E>(
 
   advice = @ask(name, size, policy)
   edit found = @components.get_or_insert(name, Component.new())
-  found.evaluate(build, size, advice)
+  evaluation = found.evaluate(build, size, advice)
+  proof saved.renames_stay_backed(old @components, @components)
+  evaluation
 }
 
 // Judges all of a build's sizes together. It passes if no component is missing and none exceeds,

@@ -27,8 +27,27 @@ fn Saved.entries_of(self, name: Str) -> Size { @histories.get(name)?.size else 0
 type Retirements = Map<Text, Set<RetiredWith>>
 
 fn Saved.retirements(self) -> Retirements {
+  claim every renamed: Renamed {
+    is_backed(renamed, result)
+      == (@histories.get(renamed.old_name) is some(history)
+        and was_retired(history, renamed.person, renamed.reason, renamed.budget))
+  }
+
   var retirements = Retirements()
-  for name, history in @histories { retirements[name] = retirements_in(history) }
+  for name, history in @histories {
+    invariant every done: Text {
+      retirements.has(done) == (@histories.has(done) and not _rest.has(done))
+    }
+
+    invariant every done, found in retirements {
+      every made: RetiredWith {
+        found.has(made) == was_retired(@histories[done], made.person, made.reason, made.budget)
+      }
+    }
+
+    retirements[name] = retirements_in(history)
+  }
+
   retirements
 }
 
@@ -194,6 +213,8 @@ pub spec fn are_all_built(components: Map<Text, Component>) -> Bool {
 // Whether every budget that a rename gave is one that its old name was retired with, by the same
 // person and for the same reason.
 pub spec fn are_renames_backed(components: Map<Text, Component>) -> Bool {
+  opaque
+
   every _, component in components {
     every entry in component.history {
       if entry is :renamed(renamed) {
@@ -202,6 +223,22 @@ pub spec fn are_renames_backed(components: Map<Text, Component>) -> Bool {
       }
     }
   }
+}
+
+// Adding to histories takes no retirement away, so only a new rename's entry needs checking.
+pub proof fn renames_stay_backed(before: Map<Text, Component>, after: Map<Text, Component>) {
+  require are_renames_backed(before)
+  require every name: Text { adds_no_rename(before.get(name), after.get(name)) }
+
+  claim are_renames_backed(after)
+}
+
+pub spec fn adds_no_rename(before: Component?, after: Component?) -> Bool {
+  now = after else return before is none
+  was = before else return every entry in now.history { entry is not :renamed(_) }
+  was.history.size <= now.history.size
+    and now.history[..was.history.size] == was.history
+    and every at in was.history.size..now.history.size { now.history[at] is not :renamed(_) }
 }
 
 spec fn have_same_histories(a: Map<Text, Component>, b: Map<Text, Component>) -> Bool {

@@ -3,7 +3,7 @@
 import ./component { Component, SetAside, is_left_by }
 import ./report { Outcome, Report, ReportLine }
 import ./rules { Advice }
-import ./saved { are_all_built }
+import ./saved { are_all_built, are_renames_backed }
 
 // A component's size, and what the policy said about it.
 pub data Measurement { size: Size, advice: Advice }
@@ -19,6 +19,10 @@ pub fn judge(
   proved require are_all_built(components)
 
   claim are_all_built(components)
+  claim if are_renames_backed(before) { are_renames_backed(components) } by {
+    saved.renames_stay_backed(before, components)
+  }
+
   claim result.build == build
   claim result.passed
     == ((every name, found in before { found.is_retired or measured.has(name) })
