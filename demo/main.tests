@@ -1,3 +1,4 @@
+import ratchet { Budget, Renaming, Verdict }
 import system { FakeLog, FakeStdout }
 
 test "the demo's budget tightens, survives a broken build, and rises once" {
@@ -16,4 +17,30 @@ test "the demo's budget tightens, survives a broken build, and rises once" {
     fonts: 470,000 bytes, exceeded, budget 454,500
 
     """
+}
+
+const anns = Renaming { person: "Ann", reason: "New bundler" }
+
+// Returns each size's verdict and budget, after b's budget of 2,040 has gone to a new name.
+fn judged_after_rename(sizes: [Size]) -> List<(Verdict, Budget)> {
+  var budgets = Budgets.new()
+  _ = budgets.evaluate_build("b1", Map.of_pairs([("a", 1000), ("b", 2000)]))
+  budgets.rename("b", "c", anns)
+  sizes.map(size => {
+    evaluation = budgets.evaluate("c", "b", size, cautious_policy)
+    (evaluation.verdict, evaluation.new_budget)
+  })
+}
+
+test "a broken build just after a rename doesn't fail the good one after it" {
+  expect judged_after_rename([0, 2000]) == [(:flagged, 2040), (:tightened, 2020)]
+}
+
+test "a drop just after a rename is doubted for two builds, and trusted on the third" {
+  expect judged_after_rename([0, 0, 0]) == [(:flagged, 2040), (:flagged, 2040), (:tightened, 0)]
+}
+
+test "half the budget isn't doubted, but a byte less is" {
+  expect judged_after_rename([1019]) == [(:flagged, 2040)]
+  expect judged_after_rename([1020]) == [(:tightened, 1031)]
 }
