@@ -44,3 +44,34 @@ test "half the budget isn't doubted, but a byte less is" {
   expect judged_after_rename([1019]) == [(:flagged, 2040)]
   expect judged_after_rename([1020]) == [(:tightened, 1031)]
 }
+
+type Name = a | b | c
+
+// The policy rounds half of a recent size down, so it never doubts a drop from 1.
+type GoodSize = Int where 2 <= it <= 5000
+type Step = good_build(GoodSize) | rename_to(Name)
+
+test "however a name got its budget, two builds that measure 0 don't move it" (
+  first: GoodSize,
+  steps: List<Step>,
+) {
+  var budgets = Budgets.new(), current = Name.a
+  _ = budgets.evaluate(current.name, "first", first, cautious_policy)
+  for step in steps {
+    match step {
+      :good_build(size) => _ = budgets.evaluate(current.name, "good", size, cautious_policy)
+      :rename_to(name) if name != current => {
+        budgets.rename(current.name, name.name, anns)
+        current = name
+      }
+      :rename_to(_) => {}
+    }
+
+    var tried = copy budgets
+    for _ in 0..2 {
+      expect tried.evaluate(current.name, "broken", 0, cautious_policy).verdict == :flagged
+    }
+
+    expect tried.budget(current.name) == budgets.budget(current.name)
+  }
+}
