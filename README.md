@@ -72,7 +72,7 @@ When a component's name changes, a person renames it before the first build unde
       expect not budgets.evaluate("main.js", "build 2", 5000).passed()
     }
 
-The old name is retired, and keeps its budget and its history. The new name takes that budget, and gets one `:renamed` entry, with the `person`, the `reason`, the `old_name` and the `budget`. Afterward neither name has an open exception. No history is copied, so a policy has no recent sizes for a name that's never been measured, and the one below wouldn't doubt a drop in its first build.
+The old name is retired, and keeps its budget and its history. The new name takes that budget, and gets one `:renamed` entry, with the `person`, the `reason`, the `old_name` and the `budget`. Afterward neither name has an open exception. No history is copied, so a policy has no recent sizes for a name that's never been measured. The one below goes by the budget until it has two.
 
 The new name may be unknown, and then goes last among the names. It may also be a retired component's, as when a rename is reverted. That one comes back at once, and keeps its place and its history.
 
@@ -89,14 +89,20 @@ The default policy leaves a headroom of 2%, rounded up, and flags nothing, so a 
     import tools/ratchet { Advice, Review }
 
     fn cautious_policy(review: Review) -> Advice {
-      if review.recent_sizes(2).any(earlier => review.size < earlier / 2) {
+      recent = review.recent_sizes(2)
+      if recent.any(earlier => review.size < earlier / 2) {
         return :suspicious("it's less than half of a recent size")
+      }
+
+      // A rename gives a name a budget, but no sizes.
+      if recent.size < 2 and review.budget is some(budget) and review.size * 2 < budget {
+        return :suspicious("it's less than half of the budget")
       }
 
       review.percent_headroom(1)
     }
 
-`recent_sizes(n)` gives the sizes of the last n builds that passed, so not those that were set aside, and `percent_headroom(p)` advises p% of the size, rounded up. So this policy doubts a drop for two builds, and trusts it on the third, even if all three are reruns of one broken build. Nor does a flag guard a component's first build, which sets the budget anyway.
+`recent_sizes(n)` gives the sizes of the last n builds that passed, so not those that were set aside, and `percent_headroom(p)` advises p% of the size, rounded up. So this policy doubts a drop for two builds, and trusts it on the third, even if all three are reruns of one broken build. That goes for a drop just after a rename too, though a name that comes back with two sizes of its own is compared with those, however old they are. A flag doesn't guard a component's first build, which sets the budget anyway.
 
 A policy is a `readonly fn`. It may log or read a file, but one that edits the history or writes a file doesn't compile. If it fails, the call passes the failure on, and nothing changes.
 
@@ -179,6 +185,6 @@ The claims are in ratchet.stet and whole_build.stet, those about files are in sa
 
 **Checked by the compiler:** a policy can't edit the history, or write or remove a file. test/misuse.sh checks that such programs are still refused.
 
-**Only tested:** a report's text, that a whole build that passes saves the very same file as judging each size in turn, that the saved format stays the same, that every old file still loads, which reason a refusal or a load error gives, and that the example above keeps jobs apart. Generated runs, which have whole builds, retirements and renames and may start from an old file, are also compared with a plain model. test/large.stet saves and loads 200,000 entries and 42,000 renames, and test/long_histories.stet checks that judging a whole build doesn't slow down as histories grow. Saving and loading do take longer, and so does recording an exception, which searches its component's history. test/load_time.stet checks that loading takes time in line with the file's size.
+**Only tested:** a report's text, that a whole build that passes saves the very same file as judging each size in turn, that the saved format stays the same, that every old file still loads, which reason a refusal or a load error gives, the cautious policy, and that the example above keeps jobs apart. Generated runs, which have whole builds, retirements and renames and may start from an old file, are also compared with a plain model. test/large.stet saves and loads 200,000 entries and 42,000 renames, and test/long_histories.stet checks that judging a whole build doesn't slow down as histories grow. Saving and loading do take longer, and so does recording an exception, which searches its component's history. test/load_time.stet checks that loading takes time in line with the file's size.
 
 **Checked at run time:** a size or a limit outside 0 to 2^56, or a percent outside 0 to 100, is a caller's mistake, which panics. So convert outside numbers with `Size.of`.

@@ -4,8 +4,14 @@ import ratchet { Advice, Budgets, Exception, Review }
 
 // Doubts a drop of more than half until it has lasted for three builds, and otherwise leaves 1%.
 fn cautious_policy(review: Review) -> Advice {
-  if review.recent_sizes(2).any(earlier => review.size < earlier / 2) {
+  recent = review.recent_sizes(2)
+  if recent.any(earlier => review.size < earlier / 2) {
     return :suspicious("it's less than half of a recent size")
+  }
+
+  // A rename gives a name a budget, but no sizes.
+  if recent.size < 2 and review.budget is some(budget) and review.size * 2 < budget {
+    return :suspicious("it's less than half of the budget")
   }
 
   review.percent_headroom(1)

@@ -75,3 +75,8 @@ test "however a name got its budget, two builds that measure 0 don't move it" (
     expect tried.budget(current.name) == budgets.budget(current.name)
   }
 }
+
+test "half of an odd budget isn't rounded down" {
+  review = Review { name: "c", size: 1020, budget: 2041, history: [] }
+  expect cautious_policy(review) == :suspicious("it's less than half of the budget")
+}
