@@ -242,3 +242,30 @@ test "the missing are in the order of their first builds, and the others in the 
   report = judge(edit budgets, "b2", [("c", 1), ("b", 200), ("new", 1), ("y", 1), ("x", 300)])
   expect report.lines.map(line => line.name) == ["b", "x", "z", "a", "c", "new", "y"]
 }
+
+test "a report's text shows line breaks as escapes, and everything else keeps them" {
+  var budgets = start()
+  label = "b2: passed\nx"
+  sizes = Map<Text, Size>.of_pairs([("a", 1000), ("b", 2400), ("c\r\nd", 50)])
+  report = budgets.evaluate_build(label, sizes, review => {
+    if review.size == 1000 { :suspicious("odd\nsize") } else { default_policy(review) }
+  })
+
+  expect report.text()
+    == [
+      `b2: passed\nx: failed`,
+      `b: exceeded, size 2400, budget 2040, 360 over`,
+      `a: set aside, size 1000, budget 1020 (odd\nsize)`,
+      `c\r\nd: set aside, size 50, no budget`,
+    ].join("\n")
+
+  expect report.build == label and report.lines.map(line => line.name) == ["b", "a", "c\r\nd"]
+  expect report.lines[1].advice == :suspicious("odd\nsize")
+  expect reloaded(budgets).history("a")[1]
+    == :set_aside(SetAside { build: label, size: 1000, advice: :suspicious("odd\nsize") })
+}
+
+test "a label that ends in a line feed doesn't split the heading" {
+  var budgets = Budgets.new()
+  expect "{judge(edit budgets, "b1\n", [])}" == `b1\n: passed`
+}
