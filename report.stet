@@ -24,6 +24,8 @@ pub type Outcome =
 Report is Shown {
   // The text for a build's log: a heading, and a line for each component. It has no final newline.
   fn text(self) -> Text {
+    claim result.bytes.count(byte => byte == '\n') == @lines.size and not result.bytes.has('\r')
+
     heading = "{@build}: {if @passed { "passed" } else { "failed" }}"
     ([heading] + @lines.map(line => line.text())).join("\n")
   }
