@@ -26,6 +26,7 @@ A build here is one component's. A whole build is all the sizes that one call of
 18. Recording an exception that a component's history already has changes nothing.
 19. Every file that the package saves, or has ever saved, loads as it did. That leaves out one whose rename was edited by hand, even if an earlier version then loaded it and saved it again.
 20. A file loads only if each rename's entry matches a retirement in the old name's history, and no budget is above 2^57. Loading takes time in line with the file's size.
+21. A report's text has one line for its heading, and one for each component.
 
 ## Other rules
 - An exception lasts until it's used once, withdrawn or replaced, or its component is retired or is either name in a rename. One that replaces another starts at its own limit.
@@ -49,7 +50,7 @@ A build here is one component's. A whole build is all the sizes that one call of
 - A whole build asks the policy once for each size, in order, before anything changes, even if it's bound to fail. If the policy fails, it isn't asked about the sizes after that one, and nothing changes.
 - A whole build that passes does what judging each size in turn would. In one that fails, a component that exceeds gets its usual entry, and each other measured one gets an entry that sets it aside. A name with no budget is set aside in the report alone.
 - A report lists those that exceeded, then the missing in the order that they first got a budget, then the rest. The measured ones are in the order given. A missing component's line has its budget, though the text doesn't show it.
-- A report's text has no newline at its end. It gives labels, names and a policy's reasons as they are, even if they have line breaks.
+- A report's text has no newline at its end. A backslash isn't escaped, so a line feed looks the same there as a backslash and an n.
 - Retiring a component adds one entry and closes its open exception. It keeps its budget, its history and its place among the names, and an exception may be recorded for it meanwhile.
 - Retiring is refused for an unknown component, a blank person, a blank reason or a component that's already retired. If several apply, the first of those is given. An unknown component isn't retired.
 - A retired component comes back only when it passes alone, is measured in a whole build that passes, or is the new name in a rename. A flagged size that passes counts.

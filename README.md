@@ -56,6 +56,8 @@ The `Report` has `passed` and `lines`. Each line has a `name` and an `outcome`, 
     app.css: set aside, size 10, budget 1020 (too small)
     maps.js: set aside, size 50, no budget
 
+In that text, a line feed in a label, a name or a policy's reason is shown as `\n`, and a carriage return as `\r`. Every other character stays as it is, so tooling should read the report's fields, which keep the originals, as the saved file does.
+
 When a component is no longer built, a person retires it, as in `budgets.retire("admin.js", Retirement { person: "Ann", reason: "Merged" })`. That closes its open exception, but it keeps its budget and its history. If it's measured again, it's judged against that budget. It comes back when it passes alone, is measured in a whole build that passes, or is the new name in a rename.
 
 ## Renaming
@@ -160,6 +162,7 @@ Of whole builds and retiring:
 - A whole build raises a budget only within an open exception's limit, which closes the exception. An exception that stays open allows just as many bytes of growth as it did.
 - The policy is asked once for each size, in order, and is shown the component as it was before the build. Its answers are the ones that are used, and the call fails exactly when it does.
 - A report has one line for each measured or missing component, in the order described, with its true outcome, size, advice and budgets.
+- A report's text has one line for its heading and one for each of the report's lines, and no carriage return, whatever the labels, names and reasons are.
 - Retiring is refused exactly when the component is unknown or already retired, or the person or the reason is blank. It keeps the budget and the names, and closes the open exception. So the component needs a new exception to come back with a higher budget.
 - A retired component comes back exactly when it passes alone, is measured in a whole build that passes, or is the new name in a rename.
 - No file loads with a retirement that would have been refused, or with a set-aside entry for a component that had no budget or would have exceeded it.
@@ -173,7 +176,7 @@ Of renaming:
 - No file loads with a rename's entry that has a blank person or reason, names its own component, follows a budget that isn't retired, or raises one past what an exception allows.
 - In any file that loads, and after any call, each rename's entry matches a retirement in the old name's history, in its person, its reason and the budget at the time. No component's budget is above 2^57.
 
-The claims are in ratchet.stet and whole_build.stet, those about files are in saved.stet and component.stet, and those about several calls are in proved.stet.
+The claims are in ratchet.stet and whole_build.stet, those about files are in saved.stet and component.stet, the one about a report's text is in report.stet, and those about several calls are in proved.stet.
 
 **Where the proofs stop.**
 - A report's lines, the order of new names, and a whole build's exact verdicts and budgets are proved of an inner function, `whole_build.judge`. That `evaluate_build` passes them on unchanged is only tested.
@@ -185,6 +188,6 @@ The claims are in ratchet.stet and whole_build.stet, those about files are in sa
 
 **Checked by the compiler:** a policy can't edit the history, or write or remove a file. test/misuse.sh checks that such programs are still refused.
 
-**Only tested:** a report's text, that a whole build that passes saves the very same file as judging each size in turn, that the saved format stays the same, that every old file still loads, which reason a refusal or a load error gives, the cautious policy, and that the example above keeps jobs apart. Generated runs, which have whole builds, retirements and renames and may start from an old file, are also compared with a plain model. test/large.stet saves and loads 200,000 entries and 42,000 renames, and test/long_histories.stet checks that judging a whole build doesn't slow down as histories grow. Saving and loading do take longer, and so does recording an exception, which searches its component's history. test/load_time.stet checks that loading takes time in line with the file's size.
+**Only tested:** what each line of a report's text says, that a whole build that passes saves the very same file as judging each size in turn, that the saved format stays the same, that every old file still loads, which reason a refusal or a load error gives, the cautious policy, and that the example above keeps jobs apart. Generated runs, which have whole builds, retirements and renames and may start from an old file, are also compared with a plain model. test/large.stet saves and loads 200,000 entries and 42,000 renames, and test/long_histories.stet checks that judging a whole build doesn't slow down as histories grow. Saving and loading do take longer, and so does recording an exception, which searches its component's history. test/load_time.stet checks that loading takes time in line with the file's size.
 
 **Checked at run time:** a size or a limit outside 0 to 2^56, or a percent outside 0 to 100, is a caller's mistake, which panics. So convert outside numbers with `Size.of`.

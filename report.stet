@@ -27,8 +27,22 @@ Report is Shown {
     claim result.bytes.count(byte => byte == '\n') == @lines.size and not result.bytes.has('\r')
 
     heading = "{@build}: {if @passed { "passed" } else { "failed" }}"
-    ([heading] + @lines.map(line => line.text())).join("\n")
+    var text = on_one_line(heading)
+    for at, line in @lines {
+      invariant text.bytes.count(byte => byte == '\n') == at and not text.bytes.has('\r')
+
+      text.add("\n{on_one_line(line.text())}")
+    }
+
+    text
   }
+}
+
+// A line break in a label, a name or a reason could otherwise pass for a line of the report.
+fn on_one_line(text: Str) -> Text {
+  claim not result.bytes.has('\n') and not result.bytes.has('\r')
+
+  text.replace("\n", `\n`).replace("\r", `\r`)
 }
 
 fn ReportLine.text(self) -> Text {
