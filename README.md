@@ -130,6 +130,8 @@ The package does no I/O. Create the file once, with `io.save_new(file, Budgets.n
 
 Print the report's `text()`, and fail the job unless it `passed`. Jobs on one machine take turns, even if they reach the file by a symbolic link. Jobs on several machines need a lock or a transaction of your own.
 
+There must be just one copy of the file. Copies part ways without warning, and savings that are kept in one can be spent in another. A hard link doesn't share the file, since the first save replaces it under one name and leaves the other behind. Each git branch that changes it has a copy too. If a merge gives a conflict, a person keeps one side's file whole, and does the other side's work again: its builds, exceptions, withdrawals, retirements and renames. Keeping parts of both can lose a build, or leave a file that won't load.
+
 Builds count in the order that they're evaluated, so an older commit that's evaluated late can tighten a budget that a newer one needs. To try such a commit, or a branch that may never be merged, evaluate it and don't save.
 
 Loading replays each history, and refuses an entry that the rules wouldn't have made. A rename's entry needs a retirement in the old name's history, with the same person and reason, made when that name had the entry's budget. No budget may be above 2^57, the most that a build can set. Loading can't tell if a history was cut short or consistently rewritten, or whether a person is who they say, so control who may write the file.
