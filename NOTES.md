@@ -1,8 +1,5 @@
 # Notes
 
-## Open questions
-- What should a rename do when the new name is a retired component's, and that kept a lower budget than the old name has? The ticket for renames says that it takes the old name's budget, but that would raise a budget with no exception, against SPEC.md and rules 1 and 15. Say that b is renamed to c, an exception raises c, and the rename is reverted. For now such a rename is refused, unless an exception that's open for the new name allows the budget. Letting it through at the lower budget would keep the rules too, but would silently fail the next build.
-
 ## Rules that must always hold
 A build here is one component's. A whole build is all the sizes that one call of `evaluate_build` judges.
 
@@ -58,6 +55,6 @@ A build here is one component's. A whole build is all the sizes that one call of
 - A rename retires the old name, with its person and reason. The new name takes the old one's budget, and gets one entry, with the person, the reason, the old name and that budget. Afterward neither has an open exception.
 - A new name that was unknown goes last among the names. One that was retired comes back at once, and keeps its place and its history. Any text can be a new name, as it can in a build.
 - A rename isn't a build. No policy is asked and no history is copied, so `recent_sizes` has only the sizes that were measured under that name, even if they're from before it was retired.
-- Renaming is refused if retiring the old name would be, if the new name has a budget and isn't retired, or if the new name's budget would rise by more than its own open exception allows. If several apply, the first of those is given. The old name's exception doesn't count.
+- Renaming is refused if retiring the old name would be, if the new name has a budget and isn't retired, or if the new name's budget would rise by more than its own open exception allows. If several apply, the first of those is given. The old name's exception doesn't count, and this holds even to revert a rename or swap two names.
 - Loading refuses a rename's entry that has a blank person or reason, gives its own component as the old name, follows a budget that isn't retired, raises a budget past what an open exception allows, or is among the entries that a file says are old.
 - A rename's entry that matches no retirement, or whose budget is above 2^57, is refused as breaking the rules, at that entry of the new name's history. Any of the old name's retirements will do, even if it has come back since, and one may match several entries.
