@@ -74,7 +74,7 @@ When a component's name changes, a person renames it before the first build unde
       expect not budgets.evaluate("main.js", "build 2", 5000).passed()
     }
 
-The old name is retired, and keeps its budget and its history. The new name takes that budget, and gets one `:renamed` entry, with the `person`, the `reason`, the `old_name` and the `budget`. Afterward neither name has an open exception. No history is copied, so a policy has no recent sizes for a name that's never been measured. The one below goes by the budget until it has two.
+The old name is retired, and keeps its budget and its history. The new name takes that budget, and gets one `:renamed` entry, with the `person`, the `reason`, the `old_name` and the `budget`. Afterward neither name has an open exception. No history is copied, so a policy has no recent sizes for a name that's never been measured. The one below also goes by the budget, until there are two.
 
 The new name may be unknown, and then goes last among the names. It may also be a retired component's, as when a rename is reverted. That one comes back at once, and keeps its place and its history.
 
@@ -144,7 +144,7 @@ These hold for every size and every length of history, and whatever a policy ans
 Of exceptions, saving, and builds of one size that's judged alone:
 - A budget rises only if that component's history already has an open exception, with a person and a reason, and never above its limit. The rise closes the exception.
 - A build that tightens a budget lowers an open exception's limit by exactly as many bytes, and leaves its person and reason. Any other build leaves it as it was, or uses it up. A new exception starts at the limit that its person gave.
-- An exception is refused exactly when the component is unknown, the person or the reason is blank, the limit isn't above the budget, or the component's history already has it. No call lets a component grow by more bytes than it could before, except by recording an exception that its history didn't have.
+- An exception is refused exactly when the component is unknown, the person or the reason is blank, the limit isn't above the budget, or the component's history already has it. The bytes of growth that a component's open exception allows only go up when one is recorded that its history didn't have.
 - A first build sets the budget to exactly its size plus the headroom. So does a build that raises it, unless the exception's limit is lower. If either is flagged, it gets no headroom.
 - A build that fits never raises its budget. It leaves the lower of the old budget and its size plus the headroom, or the old budget if it's flagged.
 - A build that exceeds its budget never tightens it, and passes exactly when an open exception's limit covers it.
@@ -190,6 +190,6 @@ The claims are in ratchet.stet and whole_build.stet, those about files are in sa
 
 **Checked by the compiler:** a policy can't edit the history, or write or remove a file. test/misuse.sh checks that such programs are still refused.
 
-**Only tested:** what each line of a report's text says, that a whole build that passes saves the very same file as judging each size in turn, that the saved format stays the same, that every old file still loads, which reason a refusal or a load error gives, the cautious policy, and that the example above keeps jobs apart. Generated runs, which have whole builds, retirements and renames and may start from an old file, are also compared with a plain model. test/large.stet saves and loads 200,000 entries and 42,000 renames, and test/long_histories.stet checks that judging a whole build doesn't slow down as histories grow. Saving and loading do take longer, and so does recording an exception, which searches its component's history. test/load_time.stet checks that loading takes time in line with the file's size.
+**Only tested:** what each line of a report's text says, that a whole build that passes saves the very same file as judging each size in turn, that the saved format stays the same, that files from earlier versions still load, including those with a repeated exception, which reason a refusal or a load error gives, the cautious policy, and that the example above keeps jobs apart. Generated runs, which have whole builds, retirements and renames and may start from an old file, are also compared with a plain model. test/large.stet saves and loads 200,000 entries and 42,000 renames, and test/long_histories.stet checks that judging a whole build doesn't slow down as histories grow. Saving and loading do take longer, and so does recording an exception, which searches its component's history. test/load_time.stet checks that loading takes time in line with the file's size.
 
 **Checked at run time:** a size or a limit outside 0 to 2^56, or a percent outside 0 to 100, is a caller's mistake, which panics. So convert outside numbers with `Size.of`.

@@ -39,7 +39,7 @@ pub type Budgets { components: Map<Text, Component> }
   // Even in budgets that were loaded from a file, a rename only passes on what the old name had.
   claim saved.are_renames_backed(@components)
 
-  // The earlier history is always a prefix of the later one. This claim and the next don't cover
+  // The earlier history is always a prefix of the later one. Claims on every method don't cover
   // a plain function, so whatever edits a Budgets has to be a method. test/interface.sh fails on
   // any new public function.
   claim every pub method {

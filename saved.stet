@@ -233,7 +233,7 @@ pub proof fn renames_stay_backed(before: Map<Text, Component>, after: Map<Text, 
   claim are_renames_backed(after)
 }
 
-pub spec fn adds_no_rename(before: Component?, after: Component?) -> Bool {
+spec fn adds_no_rename(before: Component?, after: Component?) -> Bool {
   now = after else return before is none
   was = before else return every entry in now.history { entry is not :renamed(_) }
   was.history.size <= now.history.size
