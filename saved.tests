@@ -1,4 +1,5 @@
 import ./ratchet { Budgets, Exception, Renaming, Retirement, Withdrawal }
+import ./tests/helpers { reloaded }
 
 // Files like this are in users' hands, so it has to go on loading, with or without `old_entries`.
 const sample = [
@@ -37,7 +38,7 @@ test "the saved form has builds and exceptions, and gives back the budget and th
 test "any name, label and size reads back" (name: Text, build: Text, size: Size, headroom: Size) {
   var budgets = Budgets.new()
   _ = budgets.evaluate(name, build, size, _ => :headroom(headroom))
-  expect Budgets.from_json(budgets.to_json()).history(name) == budgets.history(name)
+  expect reloaded(budgets).history(name) == budgets.history(name)
 }
 
 test "a long history reads back whole, with the savings at its end" {
@@ -45,7 +46,7 @@ test "a long history reads back whole, with the savings at its end" {
   for build in 1..=2500 { _ = budgets.evaluate("web", "b{build}", 1000) }
   _ = budgets.evaluate("web", "cleanup", 500)
 
-  var loaded = Budgets.from_json(budgets.to_json())
+  var loaded = reloaded(budgets)
   expect loaded.history("web") == budgets.history("web") and loaded.budget("web") == 510
   expect not loaded.evaluate("web", "regrown", 1000).passed()
 }
@@ -60,7 +61,7 @@ fn expect_reads_back(text: Str) {
   _ = budgets.evaluate("{text}2", text, 100)
   budgets.rename("{text}2", "{text}3", Renaming { person: "D{text}", reason: "{text}?" })
   expect not json.has_lone_surrogate(budgets.to_json())
-  expect Budgets.from_json(budgets.to_json()) == budgets
+  expect reloaded(budgets) == budgets
 }
 
 test "any text reads back, in every field" (text: Text) { expect_reads_back(text) }
@@ -152,7 +153,7 @@ test "a retirement is saved, and still closes the exception when it's loaded" {
   budgets.retire("web", Retirement { person: "Ann", reason: "merged" })
   expect budgets.to_json() == json.pretty(file_of([started, allowed, retired]))
 
-  loaded = Budgets.from_json(budgets.to_json())
+  loaded = reloaded(budgets)
   expect loaded == budgets and loaded.is_retired("web") and loaded.open_exception("web") is none
 }
 

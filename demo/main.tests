@@ -1,5 +1,6 @@
-import ratchet { Budget, Renaming, Verdict }
+import ratchet { Budget, Verdict }
 import system { FakeLog, FakeStdout }
+import /tests/helpers { anns_renaming, start }
 
 test "the demo's budget tightens, survives a broken build, and rises once" {
   var stdout = FakeStdout.new()
@@ -19,13 +20,10 @@ test "the demo's budget tightens, survives a broken build, and rises once" {
     """
 }
 
-const anns = Renaming { person: "Ann", reason: "New bundler" }
-
 // Returns each size's verdict and budget, after b's budget of 2,040 has gone to a new name.
 fn judged_after_rename(sizes: [Size]) -> List<(Verdict, Budget)> {
-  var budgets = Budgets.new()
-  _ = budgets.evaluate_build("b1", Map.of_pairs([("a", 1000), ("b", 2000)]))
-  budgets.rename("b", "c", anns)
+  var budgets = start()
+  budgets.rename("b", "c", anns_renaming)
   sizes.map(size => {
     evaluation = budgets.evaluate("c", "b", size, cautious_policy)
     (evaluation.verdict, evaluation.new_budget)
@@ -61,7 +59,7 @@ test "however a name got its budget, two builds that measure 0 don't move it" (
     match step {
       :good_build(size) => _ = budgets.evaluate(current.name, "good", size, cautious_policy)
       :rename_to(name) if name != current => {
-        budgets.rename(current.name, name.name, anns)
+        budgets.rename(current.name, name.name, anns_renaming)
         current = name
       }
       :rename_to(_) => {}

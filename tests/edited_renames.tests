@@ -1,19 +1,14 @@
 // Files in which a rename's entry doesn't match the old name's history.
 
 import json
-import ratchet { Budgets, Renaming }
+import ratchet { Budgets }
+import ./helpers { anns_renaming, reloaded, start }
 
-const anns = Renaming { person: "Ann", reason: "New bundler" }
-
-// The budgets are 1,020 for a and 2,040 for b, and b has been renamed to c.
 fn start_with_rename() -> Budgets {
-  var budgets = Budgets.new()
-  expect budgets.evaluate_build("b1", Map.of_pairs([("a", 1000), ("b", 2000)])).passed
-  budgets.rename("b", "c", anns)
+  var budgets = start()
+  budgets.rename("b", "c", anns_renaming)
   budgets
 }
-
-fn reloaded(budgets: Budgets) -> Budgets { Budgets.from_json(budgets.to_json()) }
 
 fn file_of(histories: [Str]) -> Text {
   `{"old_entries":{},"histories":{` + histories.join(",") + "}}"
@@ -72,8 +67,8 @@ test "two names can't vouch for each other's budget, if no build could have set 
 test "a rename still loads after its old name has come back, with another budget" {
   var budgets = start_with_rename()
   _ = budgets.evaluate("c", "b2", 1500)
-  budgets.rename("c", "b", anns)
-  budgets.rename("a", "z", anns)
+  budgets.rename("c", "b", anns_renaming)
+  budgets.rename("a", "z", anns_renaming)
   _ = budgets.evaluate("a", "b3", 500)
 
   loaded = reloaded(budgets)
@@ -85,6 +80,6 @@ test "a rename still loads after its old name has come back, with another budget
 test "the largest budget that a build can set loads after a rename" {
   var budgets = Budgets.new()
   _ = budgets.evaluate("x", "b1", 1 << 56, _ => :headroom(1 << 56))
-  budgets.rename("x", "y", anns)
+  budgets.rename("x", "y", anns_renaming)
   expect reloaded(budgets).budget("y") == 1 << 57
 }

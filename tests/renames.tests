@@ -1,35 +1,18 @@
 // Renames, as a user sees them.
 
-import ratchet { Budgets, Exception, Refusal, Renamed, Renaming, Report, Retirement }
-
-fn judge(edit budgets: Budgets, build: Str, take sizes: List<(Text, Size)>) -> Report {
-  budgets.evaluate_build(build, Map.of_pairs(sizes))
-}
-
-// The budgets are 1,020 for a and 2,040 for b.
-fn start() -> Budgets {
-  var budgets = Budgets.new()
-  expect judge(edit budgets, "b1", [("a", 1000), ("b", 2000)]).passed
-  budgets
-}
-
-fn reloaded(budgets: Budgets) -> Budgets { Budgets.from_json(budgets.to_json()) }
-
-fn bos(limit: Size) -> Exception { Exception { person: "Bo", reason: "maps", limit } }
-
-const anns = Renaming { person: "Ann", reason: "New bundler" }
-const retirement = Retirement { person: "Ann", reason: "New bundler" }
+import ratchet { Budgets, Refusal, Renamed, Renaming, Retirement }
+import ./helpers { anns_renaming, anns_retirement, bos_exception, judge, reloaded, start }
 
 fn renamed(old_name: Str, budget: Int) -> Renamed {
   Renamed { person: "Ann", reason: "New bundler", old_name, budget }
 }
 
-fn expect_refused(
+fn expect_rename_refused(
   edit budgets: Budgets,
   old_name: Str,
   new_name: Str,
   refusal: Refusal,
-  renaming: Renaming = anns,
+  renaming: Renaming = anns_renaming,
 ) {
   saved = budgets.to_json()
   expect budgets.rename(old_name, new_name, renaming) fails refusal
@@ -38,9 +21,10 @@ fn expect_refused(
 
 test "a rename retires the old name, and the new one is judged against its budget" {
   var budgets = start()
-  budgets.rename("b", "c", anns)
+  budgets.rename("b", "c", anns_renaming)
   expect budgets.names() == ["a", "b", "c"]
   expect budgets.is_retired("b") and budgets.budget("b") == 2040
+  retirement = Retirement { person: "Ann", reason: "New bundler" }
   expect budgets.history("b") == start().history("b") + [:retired(retirement)]
   expect not budgets.is_retired("c") and budgets.budget("c") == 2040
   expect budgets.history("c") == [:renamed(renamed("b", 2040))]
@@ -60,7 +44,7 @@ test "a rename retires the old name, and the new one is judged against its budge
 
 test "a new name goes last among the missing, and is missing if a build still uses the old one" {
   var budgets = start()
-  budgets.rename("a", "z", anns)
+  budgets.rename("a", "z", anns_renaming)
   expect judge(edit budgets, "empty", []).text() == "empty: failed\nb: missing\nz: missing"
   expect judge(edit budgets, "b2", [("a", 1000), ("b", 2000)]).text() == """
     b2: failed
@@ -74,21 +58,21 @@ test "a new name goes last among the missing, and is missing if a build still us
 
 test "an exception doesn't follow a rename" {
   var budgets = start()
-  budgets.record_exception("b", bos(3000))
-  budgets.rename("b", "c", anns)
+  budgets.record_exception("b", bos_exception(3000))
+  budgets.rename("b", "c", anns_renaming)
   expect budgets.open_exception("b") is none and budgets.open_exception("c") is none
   expect budgets.evaluate("c", "b2", 2500).verdict == :exceeded
 
-  budgets.record_exception("c", bos(3000))
+  budgets.record_exception("c", bos_exception(3000))
   expect budgets.evaluate("c", "b3", 2500).verdict == :raised
   expect budgets.budget("c") == 2550 and budgets.budget("b") == 2040
 }
 
 test "reverting a rename keeps the savings that were made meanwhile" {
   var budgets = start()
-  budgets.rename("b", "c", anns)
+  budgets.rename("b", "c", anns_renaming)
   expect judge(edit budgets, "b2", [("a", 1000), ("c", 1500)]).passed
-  budgets.rename("c", "b", anns)
+  budgets.rename("c", "b", anns_renaming)
   expect budgets.names() == ["a", "b", "c"]
   expect not budgets.is_retired("b") and budgets.is_retired("c")
   for name in ["b", "c"] {
@@ -105,10 +89,10 @@ test "reverting a rename keeps the savings that were made meanwhile" {
 
 test "a name that comes back loses its exception, and its policy sees only its own sizes" {
   var budgets = start()
-  budgets.rename("b", "c", anns)
+  budgets.rename("b", "c", anns_renaming)
   _ = budgets.evaluate("c", "b2", 2010)
-  budgets.record_exception("b", bos(3000))
-  budgets.rename("c", "b", anns)
+  budgets.record_exception("b", bos_exception(3000))
+  budgets.rename("c", "b", anns_renaming)
   expect budgets.budget("b") == 2040 and budgets.open_exception("b") is none
   evaluation = budgets.evaluate("b", "b3", 2041, review => {
     expect review.recent_sizes(9) == [2000]
@@ -121,15 +105,22 @@ test "a name that comes back loses its exception, and its policy sees only its o
 test "a rename that's refused says why, and changes nothing" {
   var budgets = start()
   blank = each("", " \t\n", "\u{a0}")
-  expect_refused(edit budgets, "x", "y", :unknown_component)
-  expect_refused(edit budgets, "b", "a", :new_name_in_use)
-  expect_refused(edit budgets, "b", "b", :new_name_in_use)
-  expect_refused(edit budgets, "b", "c", :blank_person, Renaming { ..anns, person: blank })
-  expect_refused(edit budgets, "b", "c", :blank_reason, Renaming { ..anns, reason: blank })
+  expect_rename_refused(edit budgets, "x", "y", :unknown_component)
+  expect_rename_refused(edit budgets, "b", "a", :new_name_in_use)
+  expect_rename_refused(edit budgets, "b", "b", :new_name_in_use)
+  expect_rename_refused(edit budgets, "b", "c", :blank_person, Renaming {
+    ..anns_renaming,
+    person: blank,
+  })
 
-  budgets.retire("b", retirement)
+  expect_rename_refused(edit budgets, "b", "c", :blank_reason, Renaming {
+    ..anns_renaming,
+    reason: blank,
+  })
+
+  budgets.retire("b", anns_retirement)
   for new_name in ["a", "b", "c"] {
-    expect_refused(edit budgets, "b", new_name, :already_retired)
+    expect_rename_refused(edit budgets, "b", new_name, :already_retired)
   }
 
   expect budgets.names() == ["a", "b"]
@@ -137,23 +128,23 @@ test "a rename that's refused says why, and changes nothing" {
 
 test "a rename can't raise a retired component's budget, even with the old name's exception" {
   var budgets = start()
-  budgets.record_exception("a", bos(3000))
-  budgets.rename("a", "z", anns)
-  budgets.record_exception("b", bos(3000))
-  expect_refused(edit budgets, "b", "a", :new_name_has_lower_budget)
+  budgets.record_exception("a", bos_exception(3000))
+  budgets.rename("a", "z", anns_renaming)
+  budgets.record_exception("b", bos_exception(3000))
+  expect_rename_refused(edit budgets, "b", "a", :new_name_has_lower_budget)
 }
 
 test "reverting a rename after a rise takes an exception for the name that comes back" {
   var budgets = start()
-  budgets.rename("b", "c", anns)
-  budgets.record_exception("c", bos(3000))
+  budgets.rename("b", "c", anns_renaming)
+  budgets.record_exception("c", bos_exception(3000))
   expect budgets.evaluate("c", "b2", 2500).new_budget == 2550
-  expect_refused(edit budgets, "c", "b", :new_name_has_lower_budget)
-  budgets.record_exception("b", bos(2549))
-  expect_refused(edit budgets, "c", "b", :new_name_has_lower_budget)
+  expect_rename_refused(edit budgets, "c", "b", :new_name_has_lower_budget)
+  budgets.record_exception("b", bos_exception(2549))
+  expect_rename_refused(edit budgets, "c", "b", :new_name_has_lower_budget)
 
-  budgets.record_exception("b", bos(each(2550, 9000)))
-  budgets.rename("c", "b", anns)
+  budgets.record_exception("b", bos_exception(each(2550, 9000)))
+  budgets.rename("c", "b", anns_renaming)
   expect budgets.budget("b") == 2550 and budgets.open_exception("b") is none
   expect reloaded(budgets) == budgets
 }
@@ -161,7 +152,7 @@ test "reverting a rename after a rise takes an exception for the name that comes
 test "a budget that's larger than any size survives a rename, saving and loading" {
   var budgets = Budgets.new()
   _ = budgets.evaluate("a", "b1", Size.largest(), _ => :headroom(Size.largest()))
-  budgets.rename("a", "", anns)
+  budgets.rename("a", "", anns_renaming)
   expect reloaded(budgets).budget("") == 2 * Size.largest()
 }
 
@@ -178,7 +169,7 @@ test "an earlier file can have renames, which survive saving and loading, but ca
   source = each(earlier_file, earlier_file.replace(`"old_entries":{},`, ""))
   var budgets = Budgets.from_json(source)
   for (old_name, new_name) in [("b", "c"), ("c", "d")] {
-    budgets.rename(old_name, new_name, anns)
+    budgets.rename(old_name, new_name, anns_renaming)
     budgets = reloaded(budgets)
   }
 

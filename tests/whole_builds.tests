@@ -1,31 +1,14 @@
 // Whole builds, as a user sees them.
 
-import ratchet {
-  Budgets, Exception, Outcome, Report, ReportLine, Retirement, SetAside, default_policy,
-}
+import ratchet { Budgets, Outcome, Report, ReportLine, SetAside, default_policy }
 import system { FakeLog }
-
-fn judge(edit budgets: Budgets, build: Str, take sizes: List<(Text, Size)>) -> Report {
-  budgets.evaluate_build(build, Map.of_pairs(sizes))
-}
-
-// The budgets are 1,020 for a and 2,040 for b.
-fn start() -> Budgets {
-  var budgets = Budgets.new()
-  expect judge(edit budgets, "b1", [("a", 1000), ("b", 2000)]).passed
-  expect budgets.budget("a") == 1020 and budgets.budget("b") == 2040
-  budgets
+import ./helpers {
+  NoOpinion, anns_exception, anns_retirement, bos_exception, judge, reloaded, start,
 }
 
 fn outcomes(report: Report) -> List<(Text, Outcome)> {
   report.lines.map(line => (line.name, line.outcome))
 }
-
-fn reloaded(budgets: Budgets) -> Budgets { Budgets.from_json(budgets.to_json()) }
-
-fn up_to(person: Str, limit: Size) -> Exception { Exception { person, reason: "maps", limit } }
-
-const merged = Retirement { person: "Ann", reason: "merged" }
 
 test "a build that passes does what judging each component in turn does" {
   var budgets = start()
@@ -73,8 +56,8 @@ test "a commit that moves code and fails doesn't fail its revert" {
 
 test "a build that fails neither uses an exception nor lowers its limit" {
   var budgets = start()
-  budgets.record_exception("a", up_to("Ann", 1600))
-  budgets.record_exception("b", up_to("Bo", 2100))
+  budgets.record_exception("a", anns_exception(1600))
+  budgets.record_exception("b", bos_exception(2100))
   for size in [1500, 400] {
     report = judge(edit budgets, "b2", [("a", size), ("b", 2101)])
     expect not report.passed
@@ -82,8 +65,8 @@ test "a build that fails neither uses an exception nor lowers its limit" {
     expect report.text().lines()[1] == "b: exceeded, size 2101, budget 2040, 61 over"
   }
 
-  expect budgets.budget("a") == 1020 and budgets.open_exception("a") == up_to("Ann", 1600)
-  expect budgets.budget("b") == 2040 and budgets.open_exception("b") == up_to("Bo", 2100)
+  expect budgets.budget("a") == 1020 and budgets.open_exception("a") == anns_exception(1600)
+  expect budgets.budget("b") == 2040 and budgets.open_exception("b") == bos_exception(2100)
 
   report = judge(edit budgets, "b4", [("a", 1500), ("b", 2100)])
   expect report.passed and budgets.budget("a") == 1530 and budgets.budget("b") == 2100
@@ -107,7 +90,7 @@ test "a component that isn't measured fails the build until it's retired" {
     d: set aside, size 5000, no budget
     """
 
-  budgets.retire("b", merged)
+  budgets.retire("b", anns_retirement)
   again = judge(edit budgets, "b3", [("a", 900), ("d", 5000)])
   expect again.passed and outcomes(again) == [("a", :judged(:tightened)), ("d", :judged(:started))]
   expect budgets.names() == ["a", "b", "d"] and budgets.history("b").size == 2
@@ -127,8 +110,8 @@ test "on new budgets, a build with no sizes passes" {
 
 test "a retired component comes back only in a build that passes" {
   var budgets = start()
-  budgets.record_exception("b", up_to("Bo", 3000))
-  budgets.retire("b", merged)
+  budgets.record_exception("b", bos_exception(3000))
+  budgets.retire("b", anns_retirement)
   budgets = reloaded(budgets)
   larger = judge(edit budgets, "b2", [("a", 1000), ("b", 2500)])
   expect not larger.passed and outcomes(larger) == [("b", :judged(:exceeded)), ("a", :set_aside)]
@@ -142,8 +125,6 @@ test "a retired component comes back only in a build that passes" {
   without = judge(edit budgets, "b6", [("a", 1000)])
   expect not without.passed and outcomes(without) == [("b", :missing), ("a", :set_aside)]
 }
-
-data NoOpinion {}
 
 test "a policy that fails for one component leaves no trace of any" {
   var budgets = start()
@@ -226,7 +207,7 @@ test "a size that's in doubt ends its line with the reason, whatever its outcome
     c: set aside, size 50, no budget (odd)
     """
 
-  budgets.record_exception("b", up_to("Bo", 2100))
+  budgets.record_exception("b", bos_exception(2100))
   passed = budgets.evaluate_build("b3", sizes, _ => :suspicious("odd"))
   expect passed.text() == """
     b3: passed
