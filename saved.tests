@@ -1,5 +1,9 @@
 import ./ratchet { Budgets, Exception, Renaming, Retirement, Withdrawal }
-import ./tests/helpers { reloaded }
+import ./tests/file_text {
+  as_old_file, exception_entry, file_of, history_of, retired_entry, set_aside_entry, started_entry,
+  tightened_entry, web_file, with_entries_added,
+}
+import ./tests/helpers { anns_retirement, reloaded }
 
 // Files like this are in users' hands, so it has to go on loading, with or without `old_entries`.
 const sample = [
@@ -17,7 +21,7 @@ const sample = [
   `]}}`,
 ].join("")
 
-const old_sample = sample.replace(`"old_entries":{},`, "")
+const old_sample = as_old_file(sample)
 
 test "the saved form has builds and exceptions, and gives back the budget and the open exception" {
   var budgets = Budgets.new()
@@ -133,25 +137,10 @@ test "there may be no components, but none may have an empty history" {
   expect Budgets.from_json(`{"histories":{"web":[]}}`) fails :empty_history("web")
 }
 
-// A file in which web has these entries.
-fn file_of(entries: [Str]) -> Text {
-  `{"old_entries":{},"histories":{"web":[` + entries.join(",") + "]}}"
-}
-
-const started = `{"evaluated":{"build":"b1","size":1000,"advice":{"headroom":20},`
-  + `"verdict":"started","new_budget":1020}}`
-
-const allowed = `{"exception_recorded":{"person":"Ann","reason":"maps","limit":1100}}`
-
-const tightened = `{"evaluated":{"build":"b2","size":400,"advice":{"headroom":8},`
-  + `"verdict":"tightened","old_budget":1020,"new_budget":408}}`
-
-const retired = `{"retired":{"person":"Ann","reason":"merged"}}`
-
 test "a retirement is saved, and still closes the exception when it's loaded" {
-  var budgets = Budgets.from_json(file_of([started, allowed]))
-  budgets.retire("web", Retirement { person: "Ann", reason: "merged" })
-  expect budgets.to_json() == json.pretty(file_of([started, allowed, retired]))
+  var budgets = Budgets.from_json(web_file([started_entry, exception_entry]))
+  budgets.retire("web", anns_retirement)
+  expect budgets.to_json() == json.pretty(web_file([started_entry, exception_entry, retired_entry]))
 
   loaded = reloaded(budgets)
   expect loaded == budgets and loaded.is_retired("web") and loaded.open_exception("web") is none
@@ -159,23 +148,24 @@ test "a retirement is saved, and still closes the exception when it's loaded" {
 
 test "a retirement that the rules wouldn't have made is refused" {
   (source, index) = each(
-    (file_of([retired]), 0),
-    (file_of([started, retired.replace("Ann", " ")]), 1),
-    (file_of([started, retired.replace("merged", "")]), 1),
-    (file_of([started, retired, allowed, retired]), 3),
-    (file_of([started, retired]).replace(`"old_entries":{},`, ""), 1),
-    (file_of([started, retired]).replace(`{},`, `{"web":2},`), 1),
+    (web_file([retired_entry]), 0),
+    (web_file([started_entry, retired_entry.replace("Ann", " ")]), 1),
+    (web_file([started_entry, retired_entry.replace("Merged", "")]), 1),
+    (web_file([started_entry, retired_entry, exception_entry, retired_entry]), 3),
+    (as_old_file(web_file([started_entry, retired_entry])), 1),
+    (web_file([started_entry, retired_entry]).replace(`{},`, `{"web":2},`), 1),
   )
 
   expect Budgets.from_json(source) fails LoadError.breaks_rules("web", index)
 }
 
-fn set_aside(size: Size) -> Text {
-  `{"set_aside":{"build":"b2","size":` + "{size}" + `,"advice":{"headroom":8}}}`
-}
-
 test "a set-aside entry loads and saves, and leaves the budget, exception and retirement alone" {
-  source = file_of([started, retired, allowed, set_aside(each(400, 1020, 1100))])
+  source = web_file([
+    started_entry,
+    retired_entry,
+    exception_entry,
+    set_aside_entry(each(400, 1020, 1100)),
+  ])
   budgets = Budgets.from_json(source)
   expect budgets.budget("web") == 1020 and budgets.open_exception("web")?.limit == 1100
   expect budgets.is_retired("web") and budgets.to_json() == json.pretty(source)
@@ -183,32 +173,31 @@ test "a set-aside entry loads and saves, and leaves the budget, exception and re
 
 test "a set-aside entry that the rules wouldn't have made is refused" {
   (source, index) = each(
-    (file_of([set_aside(400)]), 0),
-    (file_of([started, set_aside(1021)]), 1),
-    (file_of([started, allowed, set_aside(1101)]), 2),
-    (file_of([started, allowed, retired, set_aside(1021)]), 3),
-    (file_of([started, set_aside(400)]).replace(`"old_entries":{},`, ""), 1),
-    (file_of([started, set_aside(400)]).replace(`{},`, `{"web":2},`), 1),
+    (web_file([set_aside_entry(400)]), 0),
+    (web_file([started_entry, set_aside_entry(1021)]), 1),
+    (web_file([started_entry, exception_entry, set_aside_entry(1101)]), 2),
+    (web_file([started_entry, exception_entry, retired_entry, set_aside_entry(1021)]), 3),
+    (as_old_file(web_file([started_entry, set_aside_entry(400)])), 1),
+    (web_file([started_entry, set_aside_entry(400)]).replace(`{},`, `{"web":2},`), 1),
   )
 
   expect Budgets.from_json(source) fails LoadError.breaks_rules("web", index)
 }
 
 test "a file from before whole builds loads as it did, and can have one and a retirement" {
-  var budgets = Budgets.from_json(file_of([started, allowed, tightened]))
+  var budgets = Budgets.from_json(web_file([started_entry, exception_entry, tightened_entry]))
   expect budgets.budget("web") == 408 and budgets.open_exception("web")?.limit == 488
   expect not budgets.is_retired("web")
   expect budgets.evaluate_build("b3", Map.of_pairs([("web", 488)])).text()
     == "b3: passed\nweb: raised, size 488, budget 408 -> 488"
 
-  budgets.retire("web", Retirement { person: "Ann", reason: "merged" })
-  saved = budgets.to_json()
-  expect Budgets.from_json(saved) == budgets
-  (histories, _) = saved.cut_last(']')
-  expect Budgets.from_json("{histories},{retired}]}}") fails :breaks_rules("web", 5)
+  budgets.retire("web", anns_retirement)
+  expect reloaded(budgets) == budgets
+  retired_twice = with_entries_added(budgets.to_json(), [retired_entry])
+  expect Budgets.from_json(retired_twice) fails :breaks_rules("web", 5)
 }
 
-fn renamed(budget: Int) -> Text {
+fn renamed_entry(budget: Int) -> Text {
   `{"renamed":{"person":"Ann","reason":"bundler","old_name":"app","budget":` + "{budget}}}"
 }
 
@@ -219,17 +208,20 @@ fn file_with_app(budget: Int, entries: [Str]) -> Text {
     + `"verdict":"started","new_budget":`
     + "{budget}}}"
 
-  app = `"app":[` + built + "," + retired.replace("merged", "bundler") + "]"
-  `{"old_entries":{},"histories":{"web":[` + entries.join(",") + "],{app}}}"
+  app = history_of("app", [built, retired_entry.replace("Merged", "bundler")])
+  file_of([history_of("web", entries), app])
 }
 
 test "a rename's entry loads and saves, sets the budget, and leaves no exception or retirement" {
   (source, budget) = each(
-    (file_with_app(2040, [renamed(2040)]), 2040),
-    (file_with_app(0, [started, retired, renamed(0)]), 0),
-    (file_with_app(1020, [started, retired, renamed(1020)]), 1020),
-    (file_with_app(500, [started, retired, allowed, renamed(500)]), 500),
-    (file_with_app(1100, [started, retired, allowed, renamed(1100)]), 1100),
+    (file_with_app(2040, [renamed_entry(2040)]), 2040),
+    (file_with_app(0, [started_entry, retired_entry, renamed_entry(0)]), 0),
+    (file_with_app(1020, [started_entry, retired_entry, renamed_entry(1020)]), 1020),
+    (file_with_app(500, [started_entry, retired_entry, exception_entry, renamed_entry(500)]), 500),
+    (
+      file_with_app(1100, [started_entry, retired_entry, exception_entry, renamed_entry(1100)]),
+      1100,
+    ),
   )
 
   budgets = Budgets.from_json(source)
@@ -238,35 +230,40 @@ test "a rename's entry loads and saves, sets the budget, and leaves no exception
 }
 
 test "a rename's entry that the rules wouldn't have made is refused" {
-  plain = file_with_app(1020, [renamed(1020)])
-  from_web = renamed(1020).replace("app", "web")
+  plain = file_with_app(1020, [renamed_entry(1020)])
+  from_web = renamed_entry(1020).replace("app", "web")
   (source, index) = each(
     (plain.replace("Ann", " "), 0),
     (plain.replace("bundler", ""), 0),
-    (file_of([from_web]), 0),
-    (file_of([started, retired.replace("merged", "bundler"), from_web]), 2),
-    (file_with_app(1020, [started, renamed(1020)]), 1),
-    (file_with_app(1020, [renamed(1020), renamed(1020)]), 1),
-    (plain.replace(`"old_entries":{},`, ""), 0),
+    (web_file([from_web]), 0),
+    (web_file([started_entry, retired_entry.replace("Merged", "bundler"), from_web]), 2),
+    (file_with_app(1020, [started_entry, renamed_entry(1020)]), 1),
+    (file_with_app(1020, [renamed_entry(1020), renamed_entry(1020)]), 1),
+    (as_old_file(plain), 0),
     (plain.replace(`{},`, `{"web":1},`), 0),
   )
 
   expect Budgets.from_json(source) fails LoadError.breaks_rules("web", index)
-  expect Budgets.from_json(file_of([renamed(-1)])) fails :malformed(_)
+  expect Budgets.from_json(web_file([renamed_entry(-1)])) fails :malformed(_)
 }
 
 test "a rename's entry can't raise a budget past what an open exception allows" {
   (source, index) = each(
-    (file_with_app(1021, [started, retired, renamed(1021)]), 2),
-    (file_with_app(1021, [started, allowed, retired, renamed(1021)]), 3),
-    (file_with_app(1101, [started, retired, allowed, renamed(1101)]), 3),
+    (file_with_app(1021, [started_entry, retired_entry, renamed_entry(1021)]), 2),
+    (file_with_app(1021, [started_entry, exception_entry, retired_entry, renamed_entry(1021)]), 3),
+    (file_with_app(1101, [started_entry, retired_entry, exception_entry, renamed_entry(1101)]), 3),
   )
 
   expect Budgets.from_json(source) fails LoadError.breaks_rules("web", index)
 }
 
 test "the entries after a rename's are checked against the budget that it gave" {
-  expect Budgets.from_json(file_with_app(1020, [renamed(1020), tightened])).budget("web") == 408
-  source = file_with_app(1019, [renamed(1019), each(started, tightened, set_aside(1020))])
+  expect Budgets.from_json(file_with_app(1020, [renamed_entry(1020), tightened_entry]))
+      .budget("web")
+    == 408
+  source = file_with_app(1019, [
+    renamed_entry(1019),
+    each(started_entry, tightened_entry, set_aside_entry(1020)),
+  ])
   expect Budgets.from_json(source) fails LoadError.breaks_rules("web", 1)
 }

@@ -2,16 +2,13 @@
 
 import json
 import ratchet { Budgets }
+import ./file_text { file_of }
 import ./helpers { anns_renaming, reloaded, start }
 
 fn start_with_rename() -> Budgets {
   var budgets = start()
   budgets.rename("b", "c", anns_renaming)
   budgets
-}
-
-fn file_of(histories: [Str]) -> Text {
-  `{"old_entries":{},"histories":{` + histories.join(",") + "}}"
 }
 
 const history_of_a = `"a":[{"evaluated":{"build":"b1","size":1000,"advice":{"headroom":20},`

@@ -2,28 +2,22 @@
 // go on loading as they did.
 
 import ratchet { Budgets }
+import ./file_text {
+  as_old_file, exception_entry, started_entry, tightened_entry, web_file, with_entries_added,
+}
 import ./helpers { anns_exception, reloaded }
 
-const start = [
-  `{"evaluated":{"build":"b1","size":1000,"advice":{"headroom":20},`,
-  `"verdict":"started","new_budget":1020}},`,
-  `{"exception_recorded":{"person":"Ann","reason":"Maps","limit":1100}}`,
-].join("")
+// A build that spends the savings of `tightened_entry`, up to the limit that Ann gave.
+const regrown_entry = `{"evaluated":{"build":"b3","size":1090,"advice":{"headroom":22},`
+  + `"verdict":"raised","old_budget":408,"new_budget":1100}}`
 
-const cleanup = [
-  `{"evaluated":{"build":"b2","size":400,"advice":{"headroom":8},`,
-  `"verdict":"tightened","old_budget":1020,"new_budget":408}}`,
-].join("")
-
-const regrowth = [
-  `{"evaluated":{"build":"b3","size":1090,"advice":{"headroom":22},`,
-  `"verdict":"raised","old_budget":408,"new_budget":1100}}`,
-].join("")
-
-fn old_file(entries: [Str]) -> Text { `{"histories":{"web":[` + entries.join(",") + "]}}" }
+// An old file in which web has a budget of 1,020, Ann's exception up to 1,100, and then these.
+fn old_file_after_exception(entries: [Str]) -> Text {
+  as_old_file(web_file([started_entry[..], exception_entry] + entries))
+}
 
 test "an old file in which a build spent savings loads, and goes on saving and loading" {
-  var budgets = Budgets.from_json(old_file([start, cleanup, regrowth]))
+  var budgets = Budgets.from_json(old_file_after_exception([tightened_entry, regrown_entry]))
   expect budgets.budget("web") == 1100 and budgets.open_exception("web") is none
   expect budgets.history("web").size == 4
   expect budgets.history("web")[1] == :exception_recorded(anns_exception(1100))
@@ -36,7 +30,7 @@ test "an old file in which a build spent savings loads, and goes on saving and l
 }
 
 test "an exception that's open in an old file has its recorded limit, however often it's saved" {
-  var budgets = Budgets.from_json(old_file([start, cleanup]))
+  var budgets = Budgets.from_json(old_file_after_exception([tightened_entry]))
   for _ in 0..each(0..3) { budgets = reloaded(budgets) }
   expect budgets.budget("web") == 408 and budgets.open_exception("web") == anns_exception(1100)
   expect budgets.evaluate("web", "b3", 1090).new_budget == 1100
@@ -44,7 +38,7 @@ test "an exception that's open in an old file has its recorded limit, however of
 }
 
 test "only later savings lower the limit of an exception that's open in an old file" {
-  var budgets = Budgets.from_json(old_file([start, cleanup]))
+  var budgets = Budgets.from_json(old_file_after_exception([tightened_entry]))
   expect budgets.evaluate("web", "b3", 300).new_budget == 306
   expect budgets.open_exception("web") == anns_exception(998)
   budgets = reloaded(budgets)
@@ -53,19 +47,15 @@ test "only later savings lower the limit of an exception that's open in an old f
   expect last.verdict == :raised and last.new_budget == 998
 }
 
-fn with_entries(budgets: Budgets, entries: [Str]) -> Text {
-  saved = budgets.to_json()
-  (before, after) = saved.cut_last(']')
-  "{before},{entries.join(",")}]{after else panic("it has no history")}"
-}
-
 test "a rise past a lowered limit is refused, though an old file could have had it" {
   var budgets = Budgets.new()
   _ = budgets.evaluate("web", "b1", 1000)
   budgets.record_exception("web", anns_exception(1100))
-  if each(false, true) { budgets = Budgets.from_json(old_file([start])) }
+  if each(false, true) { budgets = Budgets.from_json(old_file_after_exception([])) }
 
-  expect Budgets.from_json(with_entries(budgets, [cleanup, regrowth])) fails :breaks_rules("web", 3)
+  both_added = with_entries_added(budgets.to_json(), [tightened_entry, regrown_entry])
+  expect Budgets.from_json(both_added) fails :breaks_rules("web", 3)
   _ = budgets.evaluate("web", "b2", 400)
-  expect Budgets.from_json(with_entries(budgets, [regrowth])) fails :breaks_rules("web", 3)
+  rise_added = with_entries_added(budgets.to_json(), [regrown_entry])
+  expect Budgets.from_json(rise_added) fails :breaks_rules("web", 3)
 }

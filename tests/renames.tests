@@ -1,6 +1,7 @@
 // Renames, as a user sees them.
 
 import ratchet { Budgets, Refusal, Renamed, Renaming, Retirement }
+import ./file_text { as_old_file, with_entries_added }
 import ./helpers { anns_renaming, anns_retirement, bos_exception, judge, reloaded, start }
 
 fn renamed(old_name: Str, budget: Int) -> Renamed {
@@ -166,7 +167,7 @@ const earlier_file = [
 ].join("")
 
 test "an earlier file can have renames, which survive saving and loading, but can't be repeated" {
-  source = each(earlier_file, earlier_file.replace(`"old_entries":{},`, ""))
+  source = each(earlier_file, as_old_file(earlier_file))
   var budgets = Budgets.from_json(source)
   for (old_name, new_name) in [("b", "c"), ("c", "d")] {
     budgets.rename(old_name, new_name, anns_renaming)
@@ -182,8 +183,7 @@ test "an earlier file can have renames, which survive saving and loading, but ca
 
   expect evaluation.verdict == :held and evaluation.new_budget == 2040
 
-  saved = budgets.to_json()
-  (histories, _) = saved.cut_last(']')
   first = `{"renamed":{"person":"Ann","reason":"New bundler","old_name":"c","budget":2040}}`
-  expect Budgets.from_json("{histories},{first}]}}") fails :breaks_rules("d", 2)
+  repeated = with_entries_added(budgets.to_json(), [first])
+  expect Budgets.from_json(repeated) fails :breaks_rules("d", 2)
 }

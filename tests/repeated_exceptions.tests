@@ -1,6 +1,7 @@
 // Recording an exception that a component's history already has, as a job that's rerun does.
 
 import ratchet { Budgets, Exception, Refusal }
+import ./file_text { as_old_file }
 import ./helpers { anns_exception, anns_renaming, anns_retirement, bos_withdrawal, reloaded, start }
 
 // Ann allows a 80 bytes more than its budget of 1,020.
@@ -83,7 +84,7 @@ const file_with_repeat = [
 ].join("")
 
 test "a file that has a repeat loads as it did, but can't be given another" {
-  source = each(file_with_repeat, file_with_repeat.replace(`"old_entries":{},`, ""))
+  source = each(file_with_repeat, as_old_file(file_with_repeat))
   var budgets = Budgets.from_json(source)
   expect budgets.budget("a") == 408 and budgets.open_exception("a") == anns_exception(1100)
   expect budgets.history("a").size == 4
