@@ -1,7 +1,7 @@
 import ./ratchet { Budgets, Exception, Renaming, Retirement, Withdrawal }
 import ./tests/file_text {
-  as_old_file, exception_entry, file_of, history_of, retired_entry, set_aside_entry, started_entry,
-  tightened_entry, web_file, with_entries_added,
+  as_old_file, exception_entry, retired_entry, set_aside_entry, started_entry, tightened_entry,
+  web_file, with_entries_added,
 }
 import ./tests/helpers { anns_retirement, reloaded }
 
@@ -195,75 +195,4 @@ test "a file from before whole builds loads as it did, and can have one and a re
   expect reloaded(budgets) == budgets
   retired_twice = with_entries_added(budgets.to_json(), [retired_entry])
   expect Budgets.from_json(retired_twice) fails :breaks_rules("web", 5)
-}
-
-fn renamed_entry(budget: Int) -> Text {
-  `{"renamed":{"person":"Ann","reason":"bundler","old_name":"app","budget":` + "{budget}}}"
-}
-
-// A file in which web has these entries, and app was retired with this budget, to be renamed.
-fn file_with_app(budget: Int, entries: [Str]) -> Text {
-  built = `{"evaluated":{"build":"b1","size":0,"advice":{"headroom":`
-    + "{budget}},"
-    + `"verdict":"started","new_budget":`
-    + "{budget}}}"
-
-  app = history_of("app", [built, retired_entry.replace("Merged", "bundler")])
-  file_of([history_of("web", entries), app])
-}
-
-test "a rename's entry loads and saves, sets the budget, and leaves no exception or retirement" {
-  (source, budget) = each(
-    (file_with_app(2040, [renamed_entry(2040)]), 2040),
-    (file_with_app(0, [started_entry, retired_entry, renamed_entry(0)]), 0),
-    (file_with_app(1020, [started_entry, retired_entry, renamed_entry(1020)]), 1020),
-    (file_with_app(500, [started_entry, retired_entry, exception_entry, renamed_entry(500)]), 500),
-    (
-      file_with_app(1100, [started_entry, retired_entry, exception_entry, renamed_entry(1100)]),
-      1100,
-    ),
-  )
-
-  budgets = Budgets.from_json(source)
-  expect budgets.budget("web") == budget and budgets.open_exception("web") is none
-  expect not budgets.is_retired("web") and budgets.to_json() == json.pretty(source)
-}
-
-test "a rename's entry that the rules wouldn't have made is refused" {
-  plain = file_with_app(1020, [renamed_entry(1020)])
-  from_web = renamed_entry(1020).replace("app", "web")
-  (source, index) = each(
-    (plain.replace("Ann", " "), 0),
-    (plain.replace("bundler", ""), 0),
-    (web_file([from_web]), 0),
-    (web_file([started_entry, retired_entry.replace("Merged", "bundler"), from_web]), 2),
-    (file_with_app(1020, [started_entry, renamed_entry(1020)]), 1),
-    (file_with_app(1020, [renamed_entry(1020), renamed_entry(1020)]), 1),
-    (as_old_file(plain), 0),
-    (plain.replace(`{},`, `{"web":1},`), 0),
-  )
-
-  expect Budgets.from_json(source) fails LoadError.breaks_rules("web", index)
-  expect Budgets.from_json(web_file([renamed_entry(-1)])) fails :malformed(_)
-}
-
-test "a rename's entry can't raise a budget past what an open exception allows" {
-  (source, index) = each(
-    (file_with_app(1021, [started_entry, retired_entry, renamed_entry(1021)]), 2),
-    (file_with_app(1021, [started_entry, exception_entry, retired_entry, renamed_entry(1021)]), 3),
-    (file_with_app(1101, [started_entry, retired_entry, exception_entry, renamed_entry(1101)]), 3),
-  )
-
-  expect Budgets.from_json(source) fails LoadError.breaks_rules("web", index)
-}
-
-test "the entries after a rename's are checked against the budget that it gave" {
-  expect Budgets.from_json(file_with_app(1020, [renamed_entry(1020), tightened_entry]))
-      .budget("web")
-    == 408
-  source = file_with_app(1019, [
-    renamed_entry(1019),
-    each(started_entry, tightened_entry, set_aside_entry(1020)),
-  ])
-  expect Budgets.from_json(source) fails LoadError.breaks_rules("web", 1)
 }

@@ -1,12 +1,7 @@
-// Renames, as a user sees them.
+// Renames, as a user sees them. saved_renames.tests has their entries in the saved file.
 
 import ratchet { Budgets, Refusal, Renamed, Renaming, Retirement }
-import ./file_text { as_old_file, with_entries_added }
 import ./helpers { anns_renaming, anns_retirement, bos_exception, judge, reloaded, start }
-
-fn renamed(old_name: Str, budget: Int) -> Renamed {
-  Renamed { person: "Ann", reason: "New bundler", old_name, budget }
-}
 
 fn expect_rename_refused(
   edit budgets: Budgets,
@@ -28,7 +23,8 @@ test "a rename retires the old name, and the new one is judged against its budge
   retirement = Retirement { person: "Ann", reason: "New bundler" }
   expect budgets.history("b") == start().history("b") + [:retired(retirement)]
   expect not budgets.is_retired("c") and budgets.budget("c") == 2040
-  expect budgets.history("c") == [:renamed(renamed("b", 2040))]
+  renamed = Renamed { person: "Ann", reason: "New bundler", old_name: "b", budget: 2040 }
+  expect budgets.history("c") == [:renamed(renamed)]
 
   expect judge(edit budgets, "b2", [("a", 1000), ("c", 5000)]).text() == """
     b2: failed
@@ -148,42 +144,4 @@ test "reverting a rename after a rise takes an exception for the name that comes
   budgets.rename("c", "b", anns_renaming)
   expect budgets.budget("b") == 2550 and budgets.open_exception("b") is none
   expect reloaded(budgets) == budgets
-}
-
-test "a budget that's larger than any size survives a rename, saving and loading" {
-  var budgets = Budgets.new()
-  _ = budgets.evaluate("a", "b1", Size.largest(), _ => :headroom(Size.largest()))
-  budgets.rename("a", "", anns_renaming)
-  expect reloaded(budgets).budget("") == 2 * Size.largest()
-}
-
-// The start, as it was saved before there were renames.
-const earlier_file = [
-  `{"old_entries":{},"histories":{`,
-  `"a":[{"evaluated":{"build":"b1","size":1000,"advice":{"headroom":20},`,
-  `"verdict":"started","new_budget":1020}}],`,
-  `"b":[{"evaluated":{"build":"b1","size":2000,"advice":{"headroom":40},`,
-  `"verdict":"started","new_budget":2040}}]}}`,
-].join("")
-
-test "an earlier file can have renames, which survive saving and loading, but can't be repeated" {
-  source = each(earlier_file, as_old_file(earlier_file))
-  var budgets = Budgets.from_json(source)
-  for (old_name, new_name) in [("b", "c"), ("c", "d")] {
-    budgets.rename(old_name, new_name, anns_renaming)
-    budgets = reloaded(budgets)
-  }
-
-  expect budgets.names() == ["a", "b", "c", "d"]
-  expect budgets.names().filter(name => budgets.is_retired(name)) == ["b", "c"]
-  evaluation = budgets.evaluate("d", "b2", 2000, review => {
-    expect review.history == [:renamed(renamed("c", 2040))] and review.recent_sizes(9).is_empty()
-    review.percent_headroom(2)
-  })
-
-  expect evaluation.verdict == :held and evaluation.new_budget == 2040
-
-  first = `{"renamed":{"person":"Ann","reason":"New bundler","old_name":"c","budget":2040}}`
-  repeated = with_entries_added(budgets.to_json(), [first])
-  expect Budgets.from_json(repeated) fails :breaks_rules("d", 2)
 }
