@@ -1,7 +1,6 @@
 import ./ratchet { Budgets, Exception, Renaming, Retirement, Withdrawal }
 import ./tests/file_text {
-  as_old_file, exception_entry, retired_entry, set_aside_entry, started_entry, tightened_entry,
-  web_file, with_entries_added,
+  as_old_file, exception_entry, retired_entry, set_aside_entry, started_entry, web_file,
 }
 import ./tests/helpers { anns_retirement, reloaded }
 
@@ -182,17 +181,4 @@ test "a set-aside entry that the rules wouldn't have made is refused" {
   )
 
   expect Budgets.from_json(source) fails LoadError.breaks_rules("web", index)
-}
-
-test "a file from before whole builds loads as it did, and can have one and a retirement" {
-  var budgets = Budgets.from_json(web_file([started_entry, exception_entry, tightened_entry]))
-  expect budgets.budget("web") == 408 and budgets.open_exception("web")?.limit == 488
-  expect not budgets.is_retired("web")
-  expect budgets.evaluate_build("b3", Map.of_pairs([("web", 488)])).text()
-    == "b3: passed\nweb: raised, size 488, budget 408 -> 488"
-
-  budgets.retire("web", anns_retirement)
-  expect reloaded(budgets) == budgets
-  retired_twice = with_entries_added(budgets.to_json(), [retired_entry])
-  expect Budgets.from_json(retired_twice) fails :breaks_rules("web", 5)
 }

@@ -1,6 +1,6 @@
 // The budgets and the people's decisions that tests of several subjects start from.
 
-import ratchet { Budgets, Exception, Renaming, Report, Retirement, Withdrawal }
+import ratchet { Budgets, Exception, Refusal, Renaming, Report, Retirement, Withdrawal }
 
 // Judges a whole build by the default policy.
 pub fn judge(edit budgets: Budgets, build: Str, take sizes: List<(Text, Size)>) -> Report {
@@ -30,3 +30,14 @@ pub const anns_renaming = Renaming { person: "Ann", reason: "New bundler" }
 
 // What a policy fails with.
 pub data NoOpinion {}
+
+pub fn expect_exception_refused(
+  edit budgets: Budgets,
+  name: Str,
+  exception: Exception,
+  refusal: Refusal,
+) {
+  before = copy budgets
+  expect budgets.record_exception(name, exception) fails refusal
+  expect budgets == before and budgets.to_json() == before.to_json()
+}

@@ -1,11 +1,12 @@
-// Files that were saved before tightenings lowered limits. They're in users' hands, so they have to
-// go on loading as they did.
+// Files that earlier versions saved. They're in users' hands, so they have to go on loading as they
+// did. An old file is one that was saved before tightenings lowered limits.
 
 import ratchet { Budgets }
 import ./file_text {
-  as_old_file, exception_entry, started_entry, tightened_entry, web_file, with_entries_added,
+  as_old_file, exception_entry, retired_entry, started_entry, tightened_entry, web_file,
+  with_entries_added,
 }
-import ./helpers { anns_exception, reloaded }
+import ./helpers { anns_exception, anns_retirement, expect_exception_refused, reloaded }
 
 // A build that spends the savings of `tightened_entry`, up to the limit that Ann gave.
 const regrown_entry = `{"evaluated":{"build":"b3","size":1090,"advice":{"headroom":22},`
@@ -58,4 +59,42 @@ test "a rise past a lowered limit is refused, though an old file could have had 
   _ = budgets.evaluate("web", "b2", 400)
   rise_added = with_entries_added(budgets.to_json(), [regrown_entry])
   expect Budgets.from_json(rise_added) fails :breaks_rules("web", 3)
+}
+
+test "a file from before whole builds loads as it did, and can have one and a retirement" {
+  var budgets = Budgets.from_json(web_file([started_entry, exception_entry, tightened_entry]))
+  expect budgets.budget("web") == 408 and budgets.open_exception("web")?.limit == 488
+  expect not budgets.is_retired("web")
+  expect budgets.evaluate_build("b3", Map.of_pairs([("web", 488)])).text()
+    == "b3: passed\nweb: raised, size 488, budget 408 -> 488"
+
+  budgets.retire("web", anns_retirement)
+  expect reloaded(budgets) == budgets
+  retired_twice = with_entries_added(budgets.to_json(), [retired_entry])
+  expect Budgets.from_json(retired_twice) fails :breaks_rules("web", 5)
+}
+
+// This was saved when an exception could be recorded twice.
+const file_with_repeat = [
+  `{"old_entries":{},"histories":{`,
+  `"a":[{"evaluated":{"build":"b1","size":1000,"advice":{"headroom":20},`,
+  `"verdict":"started","new_budget":1020}},`,
+  `{"exception_recorded":{"person":"Ann","reason":"Maps","limit":1100}},`,
+  `{"evaluated":{"build":"b2","size":400,"advice":{"headroom":8},`,
+  `"verdict":"tightened","old_budget":1020,"new_budget":408}},`,
+  `{"exception_recorded":{"person":"Ann","reason":"Maps","limit":1100}}],`,
+  `"b":[{"evaluated":{"build":"b1","size":2000,"advice":{"headroom":40},`,
+  `"verdict":"started","new_budget":2040}}]}}`,
+].join("")
+
+test "a file that has a repeat loads as it did, but can't be given another" {
+  source = each(file_with_repeat, as_old_file(file_with_repeat))
+  var budgets = Budgets.from_json(source)
+  expect budgets.budget("a") == 408 and budgets.open_exception("a") == anns_exception(1100)
+  expect budgets.history("a").size == 4
+  expect_exception_refused(edit budgets, "a", anns_exception(1100), :already_recorded)
+
+  budgets = reloaded(budgets)
+  raised = budgets.evaluate("a", "b3", 1090)
+  expect raised.verdict == :raised and raised.new_budget == 1100
 }
