@@ -1,6 +1,6 @@
 import ratchet { Budget, Verdict }
 import system { FakeLog, FakeStdout }
-import /tests/helpers { anns_renaming, start }
+import /tests/helpers { anns_exception, anns_renaming, anns_retirement, start }
 
 test "the demo's budget tightens, survives a broken build, and rises once" {
   var stdout = FakeStdout.new()
@@ -41,6 +41,22 @@ test "a drop just after a rename is doubted for two builds, and trusted on the t
 test "half the budget isn't doubted, but a byte less is" {
   expect judged_after_rename([1019]) == [(:flagged, 2040)]
   expect judged_after_rename([1020]) == [(:tightened, 1031)]
+}
+
+test "a name that comes back with two sizes is compared with those, and not with its budget" {
+  var budgets = start()
+  expect budgets.evaluate("a", "b2", 1000, cautious_policy).new_budget == 1010
+  budgets.retire("a", anns_retirement)
+  budgets.record_exception("a", anns_exception(2040))
+  budgets.rename("b", "a", anns_renaming)
+
+  var other = copy budgets
+  doubted = other.evaluate("a", "b3", 499, cautious_policy)
+  expect doubted.verdict == :flagged and doubted.new_budget == 2040
+  expect doubted.advice == :suspicious("it's less than half of a recent size")
+
+  trusted = budgets.evaluate("a", "b3", 600, cautious_policy)
+  expect trusted.verdict == :tightened and trusted.new_budget == 606
 }
 
 type Name = a | b | c

@@ -1,9 +1,9 @@
 // Recording, using and withdrawing exceptions.
 
-import ratchet { Budget, Budgets, Exception, Refusal, Verdict, Withdrawal }
+import ratchet { Budget, Budgets, Exception, Verdict, Withdrawal }
 import ./helpers {
   anns_exception, anns_renaming, anns_retirement, bos_exception, bos_withdrawal,
-  expect_exception_refused, reloaded, start,
+  expect_exception_refused, judge, reloaded, start, start_with_exception,
 }
 
 test "an exception raises a budget once" {
@@ -13,6 +13,18 @@ test "an exception raises a budget once" {
   expect budgets.evaluate("a", "b2", 1500).verdict == :raised
   expect budgets.budget("a") == 1530 and budgets.open_exception("a") is none
   expect budgets.evaluate("a", "b3", 1600).verdict == :exceeded
+}
+
+test "any excess uses up an exception, however far below its limit" {
+  var budgets = start()
+  budgets.record_exception("a", anns_exception(1500))
+  small = judge(edit budgets, "b2", [("a", 1021), ("b", 2000)])
+  expect small.passed and budgets.open_exception("a") is none
+  expect small.text().lines()[1] == "a: raised, size 1021, budget 1020 -> 1042"
+
+  large = judge(edit budgets, "b3", [("a", 1400), ("b", 2000)])
+  expect not large.passed
+  expect large.text().lines()[1] == "a: exceeded, size 1400, budget 1042, 358 over"
 }
 
 test "an exception is for one component" {
@@ -83,13 +95,6 @@ test "a withdrawal needs an open exception, a person and a reason" {
   expect budgets.open_exception("a") == anns_exception(2000)
 }
 
-// Ann's exception lets a's budget of 1,020 grow by 80 bytes.
-fn start_with_exception() -> Budgets {
-  var budgets = start()
-  budgets.record_exception("a", anns_exception(1100))
-  budgets
-}
-
 // Returns the verdict of a build of a, and the budget and the open exception that it leaves.
 fn build_a(edit budgets: Budgets, size: Size) -> (Verdict, Budget, Exception?) {
   evaluation = budgets.evaluate("a", "b", size)
@@ -116,6 +121,21 @@ test "each saving lowers the limit again, and it survives saving and loading" {
   budgets = reloaded(budgets)
   expect budgets.open_exception("a") == anns_exception(998)
   expect build_a(edit budgets, 950) == (:raised, 969, none)
+}
+
+test "less headroom tightens a budget and lowers a limit, though the size hasn't dropped" {
+  var budgets = start_with_exception()
+  report = budgets.evaluate_build("b2", Map.of_pairs([("a", 1000), ("b", 2000)]), _ => :headroom(0))
+  expect report.text() == """
+    b2: passed
+    a: tightened, size 1000, budget 1020 -> 1000
+    b: tightened, size 2000, budget 2040 -> 2000
+    """
+
+  expect budgets.open_exception("a") == anns_exception(1080)
+  budgets = reloaded(budgets)
+  expect build_a(edit budgets, 1081) == (:exceeded, 1000, anns_exception(1080))
+  expect build_a(edit budgets, 1080) == (:raised, 1080, none)
 }
 
 test "a build that's held, flagged or too large doesn't lower a limit" {
@@ -187,13 +207,22 @@ test "nor one that was replaced, or closed by a retirement or a rename" {
   expect_exception_refused(edit budgets, "a", anns_exception(1100), :already_recorded)
 }
 
+test "a repeat is judged by each name's own history, since a rename copies none" {
+  var budgets = start_with_exception()
+  budgets.rename("a", "z", anns_renaming)
+  budgets.record_exception("z", anns_exception(1100))
+  budgets.rename("z", "a", anns_renaming)
+  budgets = reloaded(budgets)
+  expect budgets.history("a").size == 4 and budgets.history("z").size == 3
+  for name in ["a", "z"] {
+    expect budgets.open_exception(name) is none
+    expect_exception_refused(edit budgets, name, anns_exception(1100), :already_recorded)
+  }
+}
+
 test "it's the limit that the person gave that's compared, and not the lowered one" {
   var budgets = start_with_exception()
   _ = budgets.evaluate("a", "b2", 400)
   budgets.record_exception("a", anns_exception(488))
   expect budgets.history("a").size == 4
-}
-
-test "the refusal says that the exception is already recorded" {
-  expect "{Refusal.already_recorded}" == "the exception is already recorded"
 }

@@ -14,6 +14,13 @@ pub fn start() -> Budgets {
   budgets
 }
 
+// Ann's exception lets a's budget of 1,020 grow by 80 bytes.
+pub fn start_with_exception() -> Budgets {
+  var budgets = start()
+  budgets.record_exception("a", anns_exception(1100))
+  budgets
+}
+
 pub fn reloaded(budgets: Budgets) -> Budgets { Budgets.from_json(budgets.to_json()) }
 
 pub fn anns_exception(limit: Size) -> Exception {

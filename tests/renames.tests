@@ -53,6 +53,20 @@ test "a new name goes last among the missing, and is missing if a build still us
   expect budgets.is_retired("a")
 }
 
+test "a build that measures both names brings the old one back, and later builds need it" {
+  var budgets = start()
+  budgets.rename("b", "c", anns_renaming)
+  both = judge(edit budgets, "b2", [("a", 1000), ("b", 2000), ("c", 2000)])
+  expect both.passed and both.lines.map(line => line.outcome) == [:judged(:held); 3]
+  expect not budgets.is_retired("b")
+  expect judge(edit budgets, "b3", [("a", 1000), ("c", 2000)]).text() == """
+    b3: failed
+    b: missing
+    a: set aside, size 1000, budget 1020
+    c: set aside, size 2000, budget 2040
+    """
+}
+
 test "an exception doesn't follow a rename" {
   var budgets = start()
   budgets.record_exception("b", bos_exception(3000))
