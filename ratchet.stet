@@ -6,6 +6,7 @@ must be proved
 must only panic explicitly
 
 import ./component { Component }
+import ./invariants
 import ./policy as policies
 import ./report
 import ./rules
@@ -34,10 +35,10 @@ pub type Outcome = report.Outcome
 // Every component's budget and history.
 pub type Budgets { components: Map<Text, Component> }
   // An empty history, too many old entries or a rename to itself could be saved but wouldn't load.
-  claim saved.are_all_built(@components)
+  claim invariants.are_well_formed(@components)
 
   // Even in budgets that were loaded from a file, a rename only passes on what the old name had.
-  claim saved.are_renames_backed(@components)
+  claim invariants.are_renames_backed(@components)
 
   // The earlier history is always a prefix of the later one. Claims on every method don't cover
   // a plain function, so whatever edits a Budgets has to be a method. test/interface.sh fails on
@@ -182,7 +183,7 @@ pub fn Budgets.evaluate<E>(
   advice = @ask(name, size, policy)
   edit found = @components.get_or_insert(name, Component.new())
   evaluation = found.evaluate(build, size, advice)
-  proof saved.renames_stay_backed(old @components, @components)
+  proof invariants.renames_stay_backed(old @components, @components)
   evaluation
 }
 

@@ -5,6 +5,7 @@ import json { Json }
 import ./component {
   Component, Entry, Renamed, RetiredWith, is_lawful, retirements_in, was_retired,
 }
+import ./invariants { are_renames_backed, are_well_formed, has_no_rename_from }
 
 data Saved {
   // Each component's count of old entries, unless it's 0. An old file, which was saved before
@@ -90,9 +91,9 @@ pub fn decode(source: [u8]) -> Map<Text, Component> fails LoadError {
     holds(source, result) and not json.has_lone_surrogate(json.unmarked(source))
   }
 
-  claim if succeeds { are_all_built(result) and are_renames_backed(result) }
+  claim if succeeds { are_well_formed(result) and are_renames_backed(result) }
   claim every written: Map<Text, Component> {
-    if holds(source, written) and are_all_built(written) and are_renames_backed(written) {
+    if holds(source, written) and are_well_formed(written) and are_renames_backed(written) {
       succeeds and have_same_histories(result, written)
     }
   }
@@ -172,12 +173,6 @@ fn is_backed(renamed: Renamed, retirements: Retirements) -> Bool {
   retirements.get(old_name) is some(made) and made.has(RetiredWith { person, reason, budget })
 }
 
-spec fn has_no_rename_from(history: [Entry], name: Str) -> Bool {
-  every entry in history {
-    if entry is :renamed(renamed) { renamed.old_name != name }
-  }
-}
-
 // Whether a text has the whole history of each of these components, in order, and of no others,
 // and says which of their entries are old.
 pub spec fn holds(source: [u8], components: Map<Text, Component>) -> Bool {
@@ -198,47 +193,6 @@ spec fn has_histories_of(saved: Saved, components: Map<Text, Component>) -> Bool
     and every name: Text {
       saved.old_entries_of(name) == (components.get(name)?.old_entries else 0)
     }
-}
-
-// Whether each component has an entry, its next one won't be taken for an old one, and it was never
-// renamed to itself.
-pub spec fn are_all_built(components: Map<Text, Component>) -> Bool {
-  every name, component in components {
-    not component.history.is_empty()
-      and component.old_entries <= component.history.size
-      and has_no_rename_from(component.history, name)
-  }
-}
-
-// Whether every budget that a rename gave is one that its old name was retired with, by the same
-// person and for the same reason.
-pub spec fn are_renames_backed(components: Map<Text, Component>) -> Bool {
-  opaque
-
-  every _, component in components {
-    every entry in component.history {
-      if entry is :renamed(renamed) {
-        components.get(renamed.old_name) is some(source)
-          and was_retired(source.history, renamed.person, renamed.reason, renamed.budget)
-      }
-    }
-  }
-}
-
-// Adding to histories takes no retirement away, so only a new rename's entry needs checking.
-pub proof fn renames_stay_backed(before: Map<Text, Component>, after: Map<Text, Component>) {
-  require are_renames_backed(before)
-  require every name: Text { adds_no_rename(before.get(name), after.get(name)) }
-
-  claim are_renames_backed(after)
-}
-
-spec fn adds_no_rename(before: Component?, after: Component?) -> Bool {
-  now = after else return before is none
-  was = before else return every entry in now.history { entry is not :renamed(_) }
-  was.history.size <= now.history.size
-    and now.history[..was.history.size] == was.history
-    and every at in was.history.size..now.history.size { now.history[at] is not :renamed(_) }
 }
 
 spec fn have_same_histories(a: Map<Text, Component>, b: Map<Text, Component>) -> Bool {

@@ -1,9 +1,9 @@
 // Judges all of a build's sizes together, so that a build that fails moves no budget.
 
 import ./component { Component, SetAside, is_left_by }
+import ./invariants { are_renames_backed, are_well_formed }
 import ./report { Outcome, Report, ReportLine }
 import ./rules { Advice }
-import ./saved { are_all_built, are_renames_backed }
 
 // A component's size, and what the policy said about it.
 pub data Measurement { size: Size, advice: Advice }
@@ -16,11 +16,11 @@ pub fn judge(
   spec before = old components
   spec given = measured.keys()
 
-  proved require are_all_built(components)
+  proved require are_well_formed(components)
 
-  claim are_all_built(components)
+  claim are_well_formed(components)
   claim if are_renames_backed(before) { are_renames_backed(components) } by {
-    saved.renames_stay_backed(before, components)
+    invariants.renames_stay_backed(before, components)
   }
 
   claim result.build == build
@@ -56,7 +56,7 @@ pub fn judge(
   var exceeded = List<ReportLine>(), rest = List<ReportLine>()
   spec var count = 0
   for name, measurement in measured {
-    invariant are_all_built(components)
+    invariant are_well_formed(components)
     invariant count + _rest.size() == measured.size
     invariant components.keys()
       == before.keys() + given[..count].filter(done => passed and not before.has(done))
@@ -126,10 +126,10 @@ fn judge_one(
 ) -> ReportLine {
   spec before = old components
 
-  proved require are_all_built(components)
+  proved require are_well_formed(components)
   proved require not passed or fits(components.get(name), measurement.size)
 
-  claim are_all_built(components)
+  claim are_well_formed(components)
   claim was_measured(before.get(name), components.get(name), build, measurement, passed)
   claim every other: Text {
     other == name or identical(components.get(other), before.get(other))
@@ -173,7 +173,7 @@ fn set_aside(
   build: Str,
   measurement: Measurement,
 ) -> ReportLine {
-  proved require are_all_built(components) and not exceeds(components, name, measurement)
+  proved require are_well_formed(components) and not exceeds(components, name, measurement)
 
   Measurement { size, advice } = measurement
   if edit components.get(name) is some(found) { found.set_aside(SetAside { build, size, advice }) }
