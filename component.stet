@@ -137,26 +137,21 @@ fn Component.can_set_aside(self, aside: SetAside) -> Bool {
   @budget is not none and not @would_exceed(aside.size, aside.advice)
 }
 
-pub fn Component.record_exception(edit self, take exception: Exception) fails Refusal {
-  @check_can_open(exception)
-
-  // A job that's rerun would otherwise hand savings back, or reopen an exception that was closed.
-  if @history.has(:exception_recorded(exception)) { fail :already_recorded }
-  @open_exception(exception)
-}
-
-fn Component.open_exception(edit self, take exception: Exception) fails Refusal {
-  @check_can_open(exception)
-  @history.push(:exception_recorded(exception))
-  @exception = exception
-}
-
-fn Component.check_can_open(self, exception: Exception) fails Refusal {
+// Only loading allows a repeat, since earlier versions saved them.
+pub fn Component.record_exception(edit self, take exception: Exception, allows_repeat: Bool = false)
+    fails Refusal {
   budget = @budget else fail :unknown_component
   check_not_blank(exception.person, exception.reason)
 
   // Such a limit would allow no growth.
   if exception.limit <= budget { fail :limit_not_above_budget }
+
+  // A job that's rerun would otherwise hand savings back, or reopen an exception that was closed.
+  // This check has to be the last, since README.md promises that any other refusal comes first.
+  if not allows_repeat and @history.has(:exception_recorded(exception)) { fail :already_recorded }
+
+  @history.push(:exception_recorded(exception))
+  @exception = exception
 }
 
 pub fn Component.withdraw_exception(edit self, take withdrawal: Withdrawal) fails Refusal {
@@ -208,8 +203,9 @@ pub fn Component.replay(edit self, entry: Entry) -> Bool {
 
   match entry {
     :evaluated(saved) => return @evaluate(saved.build, saved.size, saved.advice) == saved
-    // This allows a repeat, since earlier versions saved them.
-    :exception_recorded(exception) => @open_exception(exception) catch _ { return false }
+    :exception_recorded(exception) => @record_exception(exception, allows_repeat: true) catch _ {
+      return false
+    }
     :exception_withdrawn(withdrawal) => @withdraw_exception(withdrawal) catch _ { return false }
     // No old file had these.
     :retired(_) | :set_aside(_) | :renamed(_) if @is_next_entry_old() => return false
