@@ -133,7 +133,7 @@ pub fn Component.set_aside(edit self, take aside: SetAside) {
 }
 
 // A name with no budget has no history to add to, and a size that exceeds is always judged.
-fn Component.can_set_aside(self, aside: SetAside) -> Bool {
+pub fn Component.can_set_aside(self, aside: SetAside) -> Bool {
   @budget is not none and not @would_exceed(aside.size, aside.advice)
 }
 
@@ -196,60 +196,7 @@ pub fn Component.check_can_take_over(self, budget: Budget) fails Refusal {
   if budget > max(kept, @exception?.limit else 0) { fail :new_name_has_lower_budget }
 }
 
-// Does again what a saved entry says was done, and returns whether that gives the same entry.
-pub fn Component.replay(edit self, entry: Entry) -> Bool {
-  claim result == may_follow(old @history, @old_entries, entry)
-  claim if result { @history == old @history + [entry] }
-
-  match entry {
-    :evaluated(saved) => return @evaluate(saved.build, saved.size, saved.advice) == saved
-    :exception_recorded(exception) => @record_exception(exception, allows_repeat: true) catch _ {
-      return false
-    }
-    :exception_withdrawn(withdrawal) => @withdraw_exception(withdrawal) catch _ { return false }
-    // No old file had these.
-    :retired(_) | :set_aside(_) | :renamed(_) if @is_next_entry_old() => return false
-    :retired(retirement) => @retire(retirement) catch _ { return false }
-    :set_aside(aside) => {
-      if not @can_set_aside(aside) { return false }
-      @set_aside(aside)
-    }
-    :renamed(renamed) => {
-      if renamed.budget > largest_budget { return false }
-      @take_over(renamed) catch _ { return false }
-    }
-  }
-
-  true
-}
-
-fn Component.is_next_entry_old(self) -> Bool { @history.size < @old_entries }
-
-// Who retired a component and why, and the budget that it had then.
-pub data RetiredWith { person: Text, reason: Text, budget: Budget }
-
-// The retirements in a saved history, which needn't have been replayed yet.
-pub fn retirements_in(history: [Entry]) -> Set<RetiredWith> {
-  claim every made: RetiredWith {
-    result.has(made) == was_retired(history, made.person, made.reason, made.budget)
-  }
-
-  var retirements = Set<RetiredWith>(), budget: Budget? = none
-  for at, entry in history {
-    invariant budget == budget_after(history[..at])
-
-    match entry {
-      :evaluated(evaluation) => budget = evaluation.new_budget
-      :renamed(renamed) => budget = renamed.budget
-      :retired(Retirement { person, reason }) => if budget is some(kept) {
-        retirements.add(RetiredWith { person, reason, budget: kept })
-      }
-      :exception_recorded(_) | :exception_withdrawn(_) | :set_aside(_) => {}
-    }
-  }
-
-  retirements
-}
+pub fn Component.is_next_entry_old(self) -> Bool { @history.size < @old_entries }
 
 fn check_not_blank(person: Str, reason: Str) fails Refusal {
   if person.is_blank() { fail :blank_person }
@@ -261,7 +208,7 @@ pub spec fn is_lawful(history: [Entry], old_entries: Int) -> Bool {
   every at in 0..history.size { may_follow(history[..at], old_entries, history[at]) }
 }
 
-spec fn may_follow(earlier: [Entry], old_entries: Int, entry: Entry) -> Bool {
+pub spec fn may_follow(earlier: [Entry], old_entries: Int, entry: Entry) -> Bool {
   budget = budget_after(earlier)
   open = exception_after(earlier, old_entries)
   match entry {
@@ -308,7 +255,7 @@ spec fn is_unexcused_rise(earlier: [Entry], old_entries: Int, entry: Entry) -> B
 }
 
 // The budget that the latest build or rename in a history left.
-spec fn budget_after(history: [Entry]) -> Budget? {
+pub spec fn budget_after(history: [Entry]) -> Budget? {
   match try history.last() {
     :evaluated(evaluation) => evaluation.new_budget
     :renamed(renamed) => renamed.budget
@@ -373,15 +320,5 @@ pub spec fn was_recorded(history: [Entry], open: Exception) -> Bool {
       and given.person == open.person
       and given.reason == open.reason
       and given.limit >= open.limit
-  }
-}
-
-// Whether this person retired a component, for this reason, when it had this budget.
-pub spec fn was_retired(history: [Entry], person: Str, reason: Str, budget: Int) -> Bool {
-  any at in 0..history.size {
-    history[at] is :retired(made)
-      and made.person == person
-      and made.reason == reason
-      and budget_after(history[..at]) == budget
   }
 }

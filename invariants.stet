@@ -1,7 +1,7 @@
 // What's true of the components in every Budgets, beyond what each Component claims of itself.
 // Every call keeps these true, and loading refuses a file that breaks them.
 
-import ./component { Component, Entry, was_retired }
+import ./component { Component, Entry, budget_after }
 
 // Whether each component has a history, is past its old entries, and was never renamed to itself.
 pub spec fn are_well_formed(components: Map<Text, Component>) -> Bool {
@@ -38,6 +38,16 @@ pub spec fn are_renames_backed(components: Map<Text, Component>) -> Bool {
           and was_retired(source.history, renamed.person, renamed.reason, renamed.budget)
       }
     }
+  }
+}
+
+// Whether this person retired a component, for this reason, when it had this budget.
+pub spec fn was_retired(history: [Entry], person: Str, reason: Str, budget: Int) -> Bool {
+  any at in 0..history.size {
+    history[at] is :retired(made)
+      and made.person == person
+      and made.reason == reason
+      and budget_after(history[..at]) == budget
   }
 }
 

@@ -1,11 +1,10 @@
-// The saved form of the budgets. It has no budgets but those in the histories, and reading it
-// replays them, so a file can't bring in a budget that the rules wouldn't have given.
+// Saving and loading. A file has no budgets but those in its histories, and loading replays those,
+// so it can't bring in a budget that the rules wouldn't have given.
 
 import json { Json }
-import ./component {
-  Component, Entry, Renamed, RetiredWith, is_lawful, retirements_in, was_retired,
-}
-import ./invariants { are_renames_backed, are_well_formed, has_no_rename_from }
+import ./component { Component, Entry, Renamed, Retirement, budget_after, is_lawful, may_follow }
+import ./invariants { are_renames_backed, are_well_formed, has_no_rename_from, was_retired }
+import ./rules { Budget, largest_budget }
 
 data Saved {
   // Each component's count of old entries, unless it's 0. An old file, which was saved before
@@ -23,51 +22,6 @@ fn Saved.old_entries_of(self, name: Str) -> Size {
 
 fn Saved.entries_of(self, name: Str) -> Size { @histories.get(name)?.size else 0 }
 
-// Each name's retirements. They're gathered once, since searching the old name's history for each
-// rename would take quadratic time.
-type Retirements = Map<Text, Set<RetiredWith>>
-
-fn Saved.retirements(self) -> Retirements {
-  claim every renamed: Renamed {
-    is_backed(renamed, result)
-      == (@histories.get(renamed.old_name) is some(history)
-        and was_retired(history, renamed.person, renamed.reason, renamed.budget))
-  }
-
-  var retirements = Retirements()
-  for name, history in @histories {
-    invariant every done: Text {
-      retirements.has(done) == (@histories.has(done) and not _rest.has(done))
-    }
-
-    invariant every done, found in retirements {
-      every made: RetiredWith {
-        found.has(made) == was_retired(@histories[done], made.person, made.reason, made.budget)
-      }
-    }
-
-    retirements[name] = retirements_in(history)
-  }
-
-  retirements
-}
-
-// Why saved budgets weren't loaded.
-pub type LoadError =
-  | malformed(Text)  // It isn't what `to_json` writes. This says where.
-  | empty_history(name: Text)
-  | breaks_rules(name: Text, index: Size)  // The first entry that the rules wouldn't have made.
-
-LoadError is Shown {
-  fn text(self) -> Text {
-    match self {
-      :malformed(problem) => "the saved budgets are malformed: {problem}"
-      :empty_history(name) => "{name} has no history"
-      :breaks_rules(name, index) => "entry {index} of {name}'s history breaks the rules"
-    }
-  }
-}
-
 pub fn encode(components: Map<Text, Component>) -> Text {
   // `decode_strict` refuses half a surrogate pair. `pretty` never writes one, but it doesn't claim
   // that, so it's left to saved.tests.
@@ -84,6 +38,22 @@ pub fn encode(components: Map<Text, Component>) -> Text {
   text = json.pretty(json.encode(saved))
   prove if not json.has_lone_surrogate(text) { json.means_strictly(text, saved) }
   text
+}
+
+// Why saved budgets weren't loaded.
+pub type LoadError =
+  | malformed(Text)  // It isn't what `to_json` writes. This says where.
+  | empty_history(name: Text)
+  | breaks_rules(name: Text, index: Size)  // The first entry that the rules wouldn't have made.
+
+LoadError is Shown {
+  fn text(self) -> Text {
+    match self {
+      :malformed(problem) => "the saved budgets are malformed: {problem}"
+      :empty_history(name) => "{name} has no history"
+      :breaks_rules(name, index) => "entry {index} of {name}'s history breaks the rules"
+    }
+  }
 }
 
 pub fn decode(source: [u8]) -> Map<Text, Component> fails LoadError {
@@ -155,22 +125,125 @@ fn rebuild(name: Str, history: [Entry], old_entries: Size, retirements: Retireme
   if history.is_empty() { fail :empty_history(name) }
   var component = Component.new(old_entries)
   for index, entry in history {
-    // A component doesn't know its own name, or another's history, so replaying can't catch these.
-    if entry is :renamed(renamed) {
-      if renamed.old_name == name or not is_backed(renamed, retirements) {
-        fail :breaks_rules(name, index)
-      }
-    }
-
-    if not component.replay(entry) { fail :breaks_rules(name, index) }
+    if not replay(edit component, name, entry, retirements) { fail :breaks_rules(name, index) }
   }
 
   component
 }
 
+// Does again what a saved entry says was done, and returns whether that gives the same entry.
+fn replay(edit component: Component, name: Str, entry: Entry, retirements: Retirements) -> Bool {
+  claim never panics
+  claim result
+    == (may_follow(old component.history, component.old_entries, entry)
+      and if entry is :renamed(renamed) {
+        renamed.old_name != name and is_backed(renamed, retirements)
+      })
+
+  claim if result { component.history == old component.history + [entry] }
+
+  match entry {
+    :evaluated(saved) => return component.evaluate(saved.build, saved.size, saved.advice) == saved
+    :exception_recorded(exception) => {
+      component.record_exception(exception, allows_repeat: true) catch _ { return false }
+    }
+    :exception_withdrawn(withdrawal) => {
+      component.withdraw_exception(withdrawal) catch _ { return false }
+    }
+    // No old file had these.
+    :retired(_) | :set_aside(_) if component.is_next_entry_old() => return false
+    :retired(retirement) => component.retire(retirement) catch _ { return false }
+    :set_aside(aside) => {
+      if not component.can_set_aside(aside) { return false }
+      component.set_aside(aside)
+    }
+    :renamed(renamed) => return replay_rename(edit component, name, renamed, retirements)
+  }
+
+  true
+}
+
+// The same for a rename's entry. Each reason to refuse one is here.
+fn replay_rename(
+  edit component: Component,
+  name: Str,
+  renamed: Renamed,
+  retirements: Retirements,
+) -> Bool {
+  // No old file had renames.
+  if component.is_next_entry_old() { return false }
+
+  // The budget has to be one that another name was retired with, by this person for this reason.
+  if renamed.old_name == name or not is_backed(renamed, retirements) { return false }
+
+  // Two names can back each other, so that doesn't show that a build could have set it.
+  if renamed.budget > largest_budget { return false }
+
+  // As in any rename, the person and the reason can't be blank. If this name already has a budget,
+  // it has to be retired, and that budget can only rise as far as its open exception allows.
+  component.take_over(renamed) catch _ { return false }
+  true
+}
+
+// Who retired a component and why, and the budget that it had then.
+data RetiredWith { person: Text, reason: Text, budget: Budget }
+
+// Each name's retirements. They're gathered once, since searching the old name's history for each
+// rename would take quadratic time.
+type Retirements = Map<Text, Set<RetiredWith>>
+
 fn is_backed(renamed: Renamed, retirements: Retirements) -> Bool {
   Renamed { person, reason, old_name, budget } = renamed
   retirements.get(old_name) is some(made) and made.has(RetiredWith { person, reason, budget })
+}
+
+fn Saved.retirements(self) -> Retirements {
+  claim every renamed: Renamed {
+    is_backed(renamed, result)
+      == (@histories.get(renamed.old_name) is some(history)
+        and was_retired(history, renamed.person, renamed.reason, renamed.budget))
+  }
+
+  var retirements = Retirements()
+  for name, history in @histories {
+    invariant every done: Text {
+      retirements.has(done) == (@histories.has(done) and not _rest.has(done))
+    }
+
+    invariant every done, found in retirements {
+      every made: RetiredWith {
+        found.has(made) == was_retired(@histories[done], made.person, made.reason, made.budget)
+      }
+    }
+
+    retirements[name] = retirements_in(history)
+  }
+
+  retirements
+}
+
+// The retirements in a saved history, which needn't have been replayed yet.
+fn retirements_in(history: [Entry]) -> Set<RetiredWith> {
+  claim never panics
+  claim every made: RetiredWith {
+    result.has(made) == was_retired(history, made.person, made.reason, made.budget)
+  }
+
+  var retirements = Set<RetiredWith>(), budget: Budget? = none
+  for at, entry in history {
+    invariant budget == budget_after(history[..at])
+
+    match entry {
+      :evaluated(evaluation) => budget = evaluation.new_budget
+      :renamed(renamed) => budget = renamed.budget
+      :retired(Retirement { person, reason }) => if budget is some(kept) {
+        retirements.add(RetiredWith { person, reason, budget: kept })
+      }
+      :exception_recorded(_) | :exception_withdrawn(_) | :set_aside(_) => {}
+    }
+  }
+
+  retirements
 }
 
 // Whether a text has the whole history of each of these components, in order, and of no others,
