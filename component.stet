@@ -203,6 +203,13 @@ fn check_not_blank(person: Str, reason: Str) fails Refusal {
   if reason.is_blank() { fail :blank_reason }
 }
 
+// The largest size that would pass if it were judged alone. Any size does for a name that has no
+// budget. This doesn't call `decide`, so it can't share a mistake with it.
+pub spec fn ceiling(component: Component?) -> Int {
+  budget = component?.budget else return Size.largest()
+  max(budget, component?.exception?.limit else 0)
+}
+
 // Whether the rules would have made each entry of a history, given the entries before it.
 pub spec fn is_lawful(history: [Entry], old_entries: Int) -> Bool {
   every at in 0..history.size { may_follow(history[..at], old_entries, history[at]) }

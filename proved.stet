@@ -18,8 +18,8 @@ pub fn largest_that_passes(edit budgets: Budgets, name: Str, builds: [Build]) ->
 
   // Only loading can end a run early, and `reloaded` says when.
   claim if not builds.any(build => build.reloads) { succeeds }
-  claim if succeeds { result <= ceiling(old budgets, name) }
-  claim ceiling(budgets, name) <= ceiling(old budgets, name)
+  claim if succeeds { result <= (old budgets).ceiling(name) }
+  claim budgets.ceiling(name) <= (old budgets).ceiling(name)
   claim budgets.budget(name) is not none
 
   // Nor does a build go unrecorded.
@@ -32,7 +32,7 @@ pub fn largest_that_passes(edit budgets: Budgets, name: Str, builds: [Build]) ->
     invariant budgets.history(name).size
       == (old budgets).history(name).size + judged(builds[..at], name)
     invariant budgets.budget(name) is not none
-    invariant ceiling(budgets, name) <= ceiling(old budgets, name)
+    invariant budgets.ceiling(name) <= (old budgets).ceiling(name)
 
     if build.reloads { budgets = reloaded(budgets) }
     evaluation = budgets.evaluate(
@@ -54,22 +54,18 @@ spec fn judged(builds: [Build], name: Str) -> Int {
   builds.count(build => build.name == name and build.advice is not none)
 }
 
-spec fn ceiling(budgets: Budgets, name: Str) -> Int {
-  max(budgets.budget(name) else 0, budgets.open_exception(name)?.limit else 0)
-}
-
 // Savings are never handed back: all that a budget rises in a run adds up to no more than the bytes
 // that its exception allowed when the run began, whatever savings, saves and loads come between.
 pub fn total_rise(edit budgets: Budgets, name: Str, builds: [Build]) -> Int {
   require budgets.budget(name) is not none
 
   claim if not builds.any(build => build.reloads) { succeeds }
-  claim if succeeds { result <= allowance(old budgets, name) }
+  claim if succeeds { result <= (old budgets).allowance(name) }
 
   var total = 0
   for build in builds {
     invariant budgets.budget(name) is not none
-    invariant 0 <= total and total + allowance(budgets, name) <= allowance(old budgets, name)
+    invariant 0 <= total and total + budgets.allowance(name) <= (old budgets).allowance(name)
 
     before = budgets.budget(name) else 0
     if build.reloads { budgets = reloaded(budgets) }
@@ -78,11 +74,6 @@ pub fn total_rise(edit budgets: Budgets, name: Str, builds: [Build]) -> Int {
   }
 
   total
-}
-
-// How many bytes of growth a component's open exception allows.
-spec fn allowance(budgets: Budgets, name: Str) -> Int {
-  ceiling(budgets, name) - (budgets.budget(name) else 0)
 }
 
 // Retiring is no way around a budget. Whatever builds follow, and even if an exception was open
@@ -122,7 +113,7 @@ pub fn rename_and_build(
   }
 
   claim if succeeds and (old budgets).budget(new_name) is not none {
-    ceiling(budgets, new_name) <= ceiling(old budgets, new_name)
+    budgets.ceiling(new_name) <= (old budgets).ceiling(new_name)
   }
 
   budgets.rename(old_name, new_name, renaming)

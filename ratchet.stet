@@ -203,7 +203,7 @@ pub fn Budgets.evaluate_build<E>(
   claim if succeeds {
     result.passed
       == ((every name: Text { not is_missing(name, before, sizes) })
-        and every name, size in sizes { would_pass(name, before, size) })
+        and every name, size in sizes { size <= before.ceiling(name) })
   }
 
   // A build that fails changes nothing but histories.
@@ -227,7 +227,7 @@ pub fn Budgets.evaluate_build<E>(
 
   // Savings aren't handed back: an exception that stays open allows as many bytes as it did.
   claim every name: Text {
-    @open_exception(name) is none or allowance(name, self) == allowance(name, before)
+    @open_exception(name) is none or @allowance(name) == before.allowance(name)
   }
 
   claim every name: Text {
@@ -240,7 +240,7 @@ pub fn Budgets.evaluate_build<E>(
       if result.passed or before.budget(name) is not none {
         @history(name).size == before.history(name).size + 1
           and @history(name).last() is some(entry)
-          and records(entry, build, size, not result.passed and would_pass(name, before, size))
+          and records(entry, build, size, not result.passed and size <= before.ceiling(name))
       } else {
         @history(name).is_empty()
       }
@@ -248,12 +248,7 @@ pub fn Budgets.evaluate_build<E>(
   }
 
   measured = @ask_about_each(sizes, policy)
-  prove every name, size in sizes {
-    measured.has(name)
-      and would_pass(name, before, size)
-        == whole_build.fits(@components.get(name), measured[name].size)
-  }
-
+  prove every name, size in sizes { measured.has(name) and measured[name].size == size }
   whole_build.judge(edit @components, build, measured)
 }
 
@@ -366,7 +361,7 @@ pub fn Budgets.rename(edit self, old_name: Str, new_name: Str, renaming: Renamin
       and not renaming.person.is_blank()
       and not renaming.reason.is_blank()
       and if before.budget(new_name) is some(kept) {
-        before.is_retired(new_name) and given <= kept + allowance(new_name, before)
+        before.is_retired(new_name) and given <= kept + before.allowance(new_name)
       })
 
   claim if succeeds {
@@ -430,7 +425,7 @@ spec fn rises_only_by_exception(name: Str, before: Budgets, after: Budgets) -> B
 // If a component may grow by more bytes than before, a person has just given an exception that its
 // history didn't have. So no call, however often it's repeated, restores bytes that are gone.
 spec fn gains_allowance_only_by_new_exception(name: Str, before: Budgets, after: Budgets) -> Bool {
-  if allowance(name, after) <= allowance(name, before) { return true }
+  if after.allowance(name) <= before.allowance(name) { return true }
   after.history(name).last() is some(:exception_recorded(given))
     and after.open_exception(name) == given
     and not before.history(name).has(:exception_recorded(given))
@@ -450,14 +445,15 @@ spec fn is_missing(name: Str, budgets: Budgets, sizes: Map<Text, Size>) -> Bool 
   budgets.budget(name) is not none and not budgets.is_retired(name) and not sizes.has(name)
 }
 
-spec fn would_pass(name: Str, budgets: Budgets, size: Size) -> Bool {
-  budget = budgets.budget(name) else return true
-  size <= max(budget, budgets.open_exception(name)?.limit else 0)
+// The largest size that would pass if it were judged alone.
+internal spec fn Budgets.ceiling(self, name: Str) -> Int {
+  component.ceiling(@components.get(name))
 }
 
-spec fn allowance(name: Str, budgets: Budgets) -> Int {
-  open = budgets.open_exception(name) else return 0
-  open.limit - (budgets.budget(name) else 0)
+// How many bytes of growth a component's open exception allows.
+internal spec fn Budgets.allowance(self, name: Str) -> Int {
+  open = @open_exception(name) else return 0
+  open.limit - (@budget(name) else 0)
 }
 
 spec fn records(entry: Entry, build: Str, size: Size, is_set_aside: Bool) -> Bool {

@@ -1,6 +1,6 @@
 // Judges all of a build's sizes together, so that a build that fails moves no budget.
 
-import ./component { Component, SetAside, is_left_by }
+import ./component { Component, SetAside, ceiling, is_left_by }
 import ./invariants { are_renames_backed, are_well_formed }
 import ./report { Outcome, Report, ReportLine }
 import ./rules { Advice }
@@ -26,7 +26,7 @@ pub fn judge(
   claim result.build == build
   claim result.passed
     == ((every name, found in before { found.is_retired or measured.has(name) })
-      and every name, measurement in measured { fits(before.get(name), measurement.size) })
+      and every name, measurement in measured { measurement.size <= ceiling(before.get(name)) })
 
   claim every name, measurement in measured {
     was_measured(before.get(name), components.get(name), build, measurement, result.passed)
@@ -45,9 +45,9 @@ pub fn judge(
   }
 
   claim names_of(result.lines)
-    == given.filter(name => not fits(before.get(name), measured[name].size))
+    == given.filter(name => measured[name].size > ceiling(before.get(name)))
       + before.keys().filter(name => not before[name].is_retired and not measured.has(name))
-      + given.filter(name => fits(before.get(name), measured[name].size))
+      + given.filter(name => measured[name].size <= ceiling(before.get(name)))
 
   missing = missing_lines(components, measured)
   passed = missing.is_empty()
@@ -61,9 +61,9 @@ pub fn judge(
     invariant components.keys()
       == before.keys() + given[..count].filter(done => passed and not before.has(done))
     invariant names_of(exceeded)
-      == given[..count].filter(done => not fits(before.get(done), measured[done].size))
+      == given[..count].filter(done => measured[done].size > ceiling(before.get(done)))
     invariant names_of(rest)
-      == given[..count].filter(done => fits(before.get(done), measured[done].size))
+      == given[..count].filter(done => measured[done].size <= ceiling(before.get(done)))
     invariant every made in exceeded + rest {
       measured.has(made.name)
         and not _rest.has(made.name)
@@ -127,7 +127,7 @@ fn judge_one(
   spec before = old components
 
   proved require are_well_formed(components)
-  proved require not passed or fits(components.get(name), measurement.size)
+  proved require not passed or measurement.size <= ceiling(components.get(name))
 
   claim are_well_formed(components)
   claim was_measured(before.get(name), components.get(name), build, measurement, passed)
@@ -138,7 +138,7 @@ fn judge_one(
   claim components.keys()
     == if passed and not before.has(name) { before.keys() + [name] } else { before.keys() }
   claim result.name == name and is_true(result, before.get(name), components.get(name), measurement)
-  claim (result.outcome == :judged(:exceeded)) == not fits(before.get(name), measurement.size)
+  claim (result.outcome == :judged(:exceeded)) == (measurement.size > ceiling(before.get(name)))
 
   if passed or exceeds(components, name, measurement) {
     evaluate(edit components, name, build, measurement)
@@ -183,13 +183,6 @@ fn set_aside(
 
 spec fn names_of(lines: [ReportLine]) -> [Text] { lines.map(line => line.name) }
 
-// Whether a size would pass if it were judged alone. This doesn't call `decide`.
-pub spec fn fits(component: Component?, size: Size) -> Bool {
-  found = component else return true
-  budget = found.budget else return true
-  size <= budget or found.exception is some(open) and size <= open.limit
-}
-
 // Whether a measured component has just the one new entry that's due, and what follows from it.
 spec fn was_measured(
   before: Component?,
@@ -201,7 +194,7 @@ spec fn was_measured(
   Measurement { size, advice } = measurement
   now = after else return before is none and not passed
   entry = now.history.last() else return false
-  is_right_entry = if passed or not fits(before, size) {
+  is_right_entry = if passed or size > ceiling(before) {
     decision = rules.decide(before?.budget, before?.exception?.limit, size, advice)
     entry is :evaluated(made)
       and made.build == build
