@@ -306,12 +306,20 @@ spec fn exception_after(history: [Entry], old_entries: Int) -> Exception? {
 
 // Whether `after` is what a new build leaves of the exception that was open before it.
 pub spec fn is_left_by(build: Evaluation, before: Exception?, after: Exception?) -> Bool {
+  if build.verdict == :raised {
+    after is none
+  } else {
+    is_lowered_by(savings(build), before, after)
+  }
+}
+
+// Whether an exception is as it was, but for a limit that's this many bytes lower.
+pub spec fn is_lowered_by(bytes: Int, before: Exception?, after: Exception?) -> Bool {
   was = before else return after is none
-  if build.verdict == :raised { return after is none }
   after is some(now)
     and now.person == was.person
     and now.reason == was.reason
-    and now.limit == was.limit - savings(build)
+    and now.limit == was.limit - bytes
 }
 
 // How many bytes a build took off its budget.

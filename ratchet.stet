@@ -5,7 +5,7 @@ pub module
 must be proved
 must only panic explicitly
 
-import ./component { Component }
+import ./component { Component, is_lowered_by }
 import ./invariants
 import ./policy as policies
 import ./report
@@ -128,57 +128,44 @@ pub fn Budgets.evaluate<E>(
       and @history(name) == (old self).history(name) + [:evaluated(result)]
   }
 
-  claim if succeeds { result.passed() == (size <= result.new_budget) }
+  // The verdict says what happened to the budget, and a build that passes ends a retirement.
   claim if succeeds {
-    @is_retired(name) == ((old self).is_retired(name) and not result.passed())
+    result.verdict == verdict_for(result)
+      and result.passed() == (size <= result.new_budget)
+      and @is_retired(name) == ((old self).is_retired(name) and not result.passed())
   }
 
-  claim if succeeds and before is some(budget) {
-    if size <= budget { result.new_budget <= budget } else { result.new_budget >= budget }
+  // A name with no budget gets just what the build needs.
+  claim if succeeds and before is none {
+    result.new_budget == needs(size, result.advice) and @open_exception(name) is none
   }
 
-  // Savings are kept, but never at the cost of the headroom, or on a size that's in doubt.
+  // A build that fits keeps its savings, but never at the cost of the headroom, or on a size that's
+  // in doubt. An open exception stays open, and its limit falls by just what the budget does.
   claim if succeeds and before is some(budget) and size <= budget {
-    match result.advice {
+    is_lowered_by(budget - result.new_budget, open, @open_exception(name)) and match result.advice {
       :headroom(headroom) => result.new_budget == min(budget, size + headroom)
       :suspicious(_) => result.new_budget == budget
     }
   }
 
-  // A build that's too large passes exactly when an exception covers it, and that uses it up.
-  claim if succeeds and before is some(budget) and size > budget {
-    result.passed() == (open is some(exception) and size <= exception.limit)
-  }
-
-  // Otherwise it stays open, and its limit falls by just what the budget does.
-  claim if succeeds {
-    if before is some(budget) and result.new_budget <= budget and open is some(was) {
-      @open_exception(name) is some(now)
-        and now.person == was.person
-        and now.reason == was.reason
-        and was.limit - now.limit == budget - result.new_budget
-    } else {
-      @open_exception(name) is none
-    }
-  }
-
-  // A first or a raised budget is just what the build needs, however high the limit is.
-  claim if succeeds and before is none { result.new_budget == needs(size, result.advice) }
+  // A build that's too large passes exactly when an exception covers it. That uses the exception
+  // up, and gives the build no more than it needs, however high the limit is.
   claim if succeeds and before is some(budget) and size > budget {
     if open is some(exception) and size <= exception.limit {
-      result.new_budget == min(exception.limit, needs(size, result.advice))
+      result.passed()
+        and result.new_budget == min(exception.limit, needs(size, result.advice))
+        and @open_exception(name) is none
     } else {
-      result.new_budget == budget
+      not result.passed() and result.new_budget == budget and @open_exception(name) == open
     }
   }
 
-  // Whatever else happens, a build that passes leaves no more room than its policy asked for.
-  claim if succeeds and result.passed() and result.advice is :headroom(headroom) {
-    result.new_budget - size <= headroom
+  // This follows from the last two, and is kept because it's SPEC.md's rule in its own words: a
+  // build that fits never raises its budget, and one that exceeds it never tightens it.
+  claim if succeeds and before is some(budget) {
+    if size <= budget { result.new_budget <= budget } else { result.new_budget >= budget }
   }
-
-  // Tooling acts on the verdict, as when it refuses an unexpected name for being `:started`.
-  claim if succeeds { result.verdict == verdict_for(result) }
 
   advice = @ask(name, size, policy)
   edit found = @components.get_or_insert(name, Component.new())
