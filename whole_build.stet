@@ -1,6 +1,6 @@
 // Judges all of a build's sizes together, so that a build that fails moves no budget.
 
-import ./component { Component, SetAside, ceiling, is_left_by }
+import ./component { Component, Entry, SetAside, ceiling, is_left_by }
 import ./invariants { are_renames_backed, are_well_formed }
 import ./report { Outcome, Report, ReportLine }
 import ./rules { Advice }
@@ -8,6 +8,7 @@ import ./rules { Advice }
 // A component's size, and what the policy said about it.
 pub data Measurement { size: Size, advice: Advice }
 
+// Works out whether the build passes before anything changes, and then records each size.
 pub fn judge(
   edit components: Map<Text, Component>,
   build: Str,
@@ -39,55 +40,22 @@ pub fn judge(
   claim components.keys()
     == before.keys() + given.filter(name => result.passed and not before.has(name))
 
-  // The report has a true line for each component that's measured or missing, in its proper place.
-  claim every line in result.lines {
-    is_true(line, before.get(line.name), components.get(line.name), measured.get(line.name))
-  }
+  // Each component that's measured or missing has a line that describes it, in its proper place.
+  claim every line in result.lines { describes_its_component(line, before, components, measured) }
 
   claim names_of(result.lines)
-    == given.filter(name => measured[name].size > ceiling(before.get(name)))
+    == given.filter(name => is_too_large(name, before, measured))
       + before.keys().filter(name => not before[name].is_retired and not measured.has(name))
-      + given.filter(name => measured[name].size <= ceiling(before.get(name)))
+      + given.filter(name => not is_too_large(name, before, measured))
 
   missing = missing_lines(components, measured)
   passed = missing.is_empty()
     and not measured.any((name, measurement) => exceeds(components, name, measurement))
 
-  var exceeded = List<ReportLine>(), rest = List<ReportLine>()
-  spec var count = 0
-  for name, measurement in measured {
-    invariant are_well_formed(components)
-    invariant count + _rest.size() == measured.size
-    invariant components.keys()
-      == before.keys() + given[..count].filter(done => passed and not before.has(done))
-    invariant names_of(exceeded)
-      == given[..count].filter(done => measured[done].size > ceiling(before.get(done)))
-    invariant names_of(rest)
-      == given[..count].filter(done => measured[done].size <= ceiling(before.get(done)))
-    invariant every made in exceeded + rest {
-      measured.has(made.name)
-        and not _rest.has(made.name)
-        and is_true(made, before.get(made.name), components.get(made.name), measured.get(made.name))
-    }
-
-    invariant every other: Text {
-      if measured.get(other) is some(done) and not _rest.has(other) {
-        was_measured(before.get(other), components.get(other), build, done, passed)
-      } else {
-        identical(components.get(other), before.get(other))
-      }
-    }
-
-    prove given[..count + 1] == given[..count] + [name]
-    spec count += 1
-    line = judge_one(edit components, name, build, measurement, passed)
-    if line.outcome == :judged(:exceeded) { exceeded.push(line) } else { rest.push(line) }
-  }
+  (exceeded, rest) = judge_each(edit components, build, measured, passed)
 
   // Without this step, the claim about the report's lines needs the prover's longer search.
-  prove every line in missing {
-    is_true(line, before.get(line.name), components.get(line.name), measured.get(line.name))
-  }
+  prove every line in missing { describes_its_component(line, before, components, measured) }
 
   Report { build, passed, lines: exceeded + missing + rest }
 }
@@ -116,6 +84,40 @@ fn exceeds(components: Map<Text, Component>, name: Str, measurement: Measurement
   components.get(name) is some(found) and found.would_exceed(measurement.size, measurement.advice)
 }
 
+// Deals with each size in turn. Returns the lines of those that exceeded, and those of the rest.
+fn judge_each(
+  edit components: Map<Text, Component>,
+  build: Str,
+  measured: Map<Text, Measurement>,
+  passed: Bool,
+) -> (List<ReportLine>, List<ReportLine>) {
+  spec before = old components
+  spec given = measured.keys()
+
+  proved require are_well_formed(components)
+  proved require not passed or every name in given { not is_too_large(name, components, measured) }
+
+  claim are_well_formed(components)
+  claim are_updated(given, before, components, build, measured, passed)
+  claim are_reported(given, result.0, result.1, before, components, measured)
+
+  var exceeded = List<ReportLine>(), rest = List<ReportLine>()
+  spec var count = 0
+  for name, measurement in measured {
+    invariant are_well_formed(components) and count + _rest.size() == measured.size
+    invariant are_updated(given[..count], before, components, build, measured, passed)
+    invariant are_reported(given[..count], exceeded, rest, before, components, measured)
+
+    line = judge_one(edit components, name, build, measurement, passed)
+    if line.outcome == :judged(:exceeded) { exceeded.push(line) } else { rest.push(line) }
+
+    prove given[..count + 1] == given[..count] + [name]
+    spec count += 1
+  }
+
+  (exceeded, rest)
+}
+
 // Deals with one size, once it's known whether the whole build passes.
 fn judge_one(
   edit components: Map<Text, Component>,
@@ -137,17 +139,19 @@ fn judge_one(
 
   claim components.keys()
     == if passed and not before.has(name) { before.keys() + [name] } else { before.keys() }
-  claim result.name == name and is_true(result, before.get(name), components.get(name), measurement)
+  claim result.name == name
+    and describes(result, before.get(name), components.get(name), measurement)
   claim (result.outcome == :judged(:exceeded)) == (measurement.size > ceiling(before.get(name)))
 
   if passed or exceeds(components, name, measurement) {
-    evaluate(edit components, name, build, measurement)
+    record_verdict(edit components, name, build, measurement)
   } else {
     set_aside(edit components, name, build, measurement)
   }
 }
 
-fn evaluate(
+// Judges one size as if it were alone.
+fn record_verdict(
   edit components: Map<Text, Component>,
   name: Str,
   build: Str,
@@ -183,7 +187,51 @@ fn set_aside(
 
 spec fn names_of(lines: [ReportLine]) -> [Text] { lines.map(line => line.name) }
 
-// Whether a measured component has just the one new entry that's due, and what follows from it.
+// Whether each name that's done got what it's due, with the new ones added in order, and no other
+// component was touched.
+spec fn are_updated(
+  done: [Text],
+  before: Map<Text, Component>,
+  after: Map<Text, Component>,
+  build: Str,
+  measured: Map<Text, Measurement>,
+  passed: Bool,
+) -> Bool {
+  after.keys() == before.keys() + done.filter(name => passed and not before.has(name))
+    and every name: Text {
+      if measured.get(name) is some(measurement) and done.has(name) {
+        was_measured(before.get(name), after.get(name), build, measurement, passed)
+      } else {
+        identical(after.get(name), before.get(name))
+      }
+    }
+}
+
+// Whether each name that's done has its line, in the right list and in order.
+spec fn are_reported(
+  done: [Text],
+  exceeded: [ReportLine],
+  rest: [ReportLine],
+  before: Map<Text, Component>,
+  after: Map<Text, Component>,
+  measured: Map<Text, Measurement>,
+) -> Bool {
+  names_of(exceeded) == done.filter(name => is_too_large(name, before, measured))
+    and names_of(rest) == done.filter(name => not is_too_large(name, before, measured))
+    and every line in exceeded + rest {
+      done.has(line.name) and describes_its_component(line, before, after, measured)
+    }
+}
+
+spec fn is_too_large(
+  name: Str,
+  before: Map<Text, Component>,
+  measured: Map<Text, Measurement>,
+) -> Bool {
+  measured.get(name) is some(measurement) and measurement.size > ceiling(before.get(name))
+}
+
+// Whether a whole build did just what's due to a component that it measured.
 spec fn was_measured(
   before: Component?,
   after: Component?,
@@ -191,48 +239,81 @@ spec fn was_measured(
   measurement: Measurement,
   passed: Bool,
 ) -> Bool {
-  Measurement { size, advice } = measurement
-  now = after else return before is none and not passed
-  entry = now.history.last() else return false
-  is_right_entry = if passed or size > ceiling(before) {
-    decision = rules.decide(before?.budget, before?.exception?.limit, size, advice)
-    entry is :evaluated(made)
-      and made.build == build
-      and made.size == size
-      and made.advice == advice
-      and made.verdict == decision.verdict
-      and made.old_budget == before?.budget
-      and made.new_budget == decision.budget
-      and now.budget == decision.budget
-      and is_left_by(made, before?.exception, now.exception)
-  } else {
-    entry is :set_aside(made)
-      and made.build == build
-      and made.size == size
-      and made.advice == advice
+  if passed {
+    return after is some(now) and was_judged(before, now, build, measurement) and not now.is_retired
   }
 
-  was = before
-    else return is_right_entry
-      and passed
-      and now.history.size == 1
-      and now.old_entries == 0
-      and not now.is_retired
+  // A build that fails leaves a new name unknown, and only adds to a known one's history.
+  was = before else return after is none
+  now = after else return false
+  if not differs_only_in_history(was, now) { return false }
+  if measurement.size > ceiling(was) {
+    was_judged(was, now, build, measurement)
+  } else {
+    was_set_aside(was, now, build, measurement)
+  }
+}
 
-  is_right_entry
-    and now.history == was.history + [entry]
-    and now.old_entries == was.old_entries
-    and if passed {
-      not now.is_retired
-    } else {
-      now.budget == was.budget
-        and now.exception == was.exception
-        and now.is_retired == was.is_retired
-    }
+// Whether a component has the entry, the budget and the exception that judging it alone would give.
+spec fn was_judged(
+  before: Component?,
+  now: Component,
+  build: Str,
+  measurement: Measurement,
+) -> Bool {
+  Measurement { size, advice } = measurement
+  decision = rules.decide(before?.budget, before?.exception?.limit, size, advice)
+  only_new_entry(before, now) is some(:evaluated(made))
+    and made.build == build
+    and made.size == size
+    and made.advice == advice
+    and made.verdict == decision.verdict
+    and made.old_budget == before?.budget
+    and made.new_budget == decision.budget
+    and now.budget == decision.budget
+    and is_left_by(made, before?.exception, now.exception)
+}
+
+spec fn was_set_aside(
+  was: Component,
+  now: Component,
+  build: Str,
+  measurement: Measurement,
+) -> Bool {
+  only_new_entry(was, now) is some(:set_aside(made))
+    and made.build == build
+    and made.size == measurement.size
+    and made.advice == measurement.advice
+}
+
+// The entry that a component has gained, if that's the only change to its history and to its count
+// of old entries.
+spec fn only_new_entry(before: Component?, now: Component) -> Entry? {
+  entry = try now.history.last()
+  is_only_change = if before is some(was) {
+    now.history == was.history + [entry] and now.old_entries == was.old_entries
+  } else {
+    now.history.size == 1 and now.old_entries == 0
+  }
+
+  if is_only_change { entry } else { none }
+}
+
+spec fn differs_only_in_history(was: Component, now: Component) -> Bool {
+  now.budget == was.budget and now.exception == was.exception and now.is_retired == was.is_retired
+}
+
+spec fn describes_its_component(
+  line: ReportLine,
+  before: Map<Text, Component>,
+  after: Map<Text, Component>,
+  measured: Map<Text, Measurement>,
+) -> Bool {
+  describes(line, before.get(line.name), after.get(line.name), measured.get(line.name))
 }
 
 // Whether a line gives its component's measurement, its budgets and the verdict of its new entry.
-spec fn is_true(
+spec fn describes(
   line: ReportLine,
   before: Component?,
   after: Component?,
