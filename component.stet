@@ -10,7 +10,7 @@ pub data Evaluation {
   size: Size,
   advice: Advice,  // What the policy said.
   verdict: Verdict,
-  old_budget: Budget?,  // This is none for the component's first build.
+  old_budget: Budget?,  // This is none if no build or rename had given the name a budget.
   new_budget: Budget,
 }
 
@@ -25,7 +25,8 @@ pub data Exception { person: Text, reason: Text, limit: Size }
 
 pub data Withdrawal { person: Text, reason: Text }
 
-// A person's word that a whole build needn't measure a component any more.
+// A person's word that a whole build needn't measure a component any more. A rename makes one for
+// the old name.
 pub data Retirement { person: Text, reason: Text }
 
 // A person's word that a component now goes by another name.

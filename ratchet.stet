@@ -67,7 +67,8 @@ pub fn Budgets.new() -> Budgets {
   Budgets { components: Map() }
 }
 
-// Reads what `to_json` wrote, and checks each entry against the rules and the entries before it.
+// Reads what `to_json` wrote, and checks each entry against the rules and the entries before it. A
+// rename's entry is also checked against the old name's history.
 pub fn Budgets.from_json(source: [u8]) -> Budgets fails LoadError {
   claim if succeeds { saved.holds(source, result.components) }
 
@@ -87,8 +88,9 @@ pub fn Budgets.names(self) -> List<Text> {
 // Returns none if no build or rename has given this name a budget.
 pub fn Budgets.budget(self, name: Str) -> Budget? { (try @components.get(name)).budget }
 
-// The exception that a component's next build could use, if there is one. Its limit has fallen by
-// as much as the budget has tightened since it was recorded.
+// The exception that a component's next build, or a rename to its name, could use. Its limit has
+// fallen by as much as the budget has tightened since it was recorded. If it was open in an old
+// file, only the tightenings since that was loaded count.
 pub fn Budgets.open_exception(self, name: Str) -> Exception? {
   (try @components.get(name)).exception
 }
@@ -270,9 +272,9 @@ pub fn default_policy(review: Review) -> Advice {
   review.percent_headroom(2)
 }
 
-// Lets the next build that exceeds this component's budget raise it, to at most the exception's
-// limit, less any savings that come first. It takes the place of any exception that's still open.
-// One that the component's history already has is refused, whether it's open or closed.
+// Lets one later build, or a rename to this name, raise the component's budget, to at most the
+// exception's limit, less any savings that come first. It takes the place of any exception that's
+// still open. One that the component's history already has is refused, whether it's open or closed.
 pub fn Budgets.record_exception(edit self, name: Str, exception: Exception) fails Refusal {
   claim succeeds
     == ((old self).budget(name) is some(budget)
@@ -294,7 +296,7 @@ pub fn Budgets.record_exception(edit self, name: Str, exception: Exception) fail
   found.record_exception(exception)
 }
 
-// Closes a component's open exception, so that no build can use it.
+// Closes a component's open exception, so that no build or rename can use it.
 pub fn Budgets.withdraw_exception(edit self, name: Str, withdrawal: Withdrawal) fails Refusal {
   claim succeeds
     == ((old self).open_exception(name) is not none
@@ -315,7 +317,8 @@ pub fn Budgets.withdraw_exception(edit self, name: Str, withdrawal: Withdrawal) 
 }
 
 // Lets whole builds leave a component out, and closes its open exception. It keeps its budget, so
-// if it's measured again, it's judged against that, and comes back when it passes.
+// if it's measured again, it's judged against that. It comes back when it passes, or when it's the
+// new name in a rename.
 pub fn Budgets.retire(edit self, name: Str, retirement: Retirement) fails Refusal {
   claim succeeds
     == ((old self).budget(name) is not none
@@ -338,7 +341,8 @@ pub fn Budgets.retire(edit self, name: Str, retirement: Retirement) fails Refusa
 }
 
 // Retires the old name, and gives its budget to the new one, which has to be unknown or retired.
-// If that would raise a retired component's budget, it needs an open exception that allows it.
+// If that would raise a retired component's budget, the new name needs an open exception that
+// allows it. Afterward neither name has an open exception.
 pub fn Budgets.rename(edit self, old_name: Str, new_name: Str, renaming: Renaming) fails Refusal {
   spec before = old self
 

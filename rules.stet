@@ -13,7 +13,7 @@ pub type Advice =
 
 // What became of a build.
 pub type Verdict =
-  | started    // It was the component's first, and set its budget.
+  | started    // It was the first under a name with no budget, and set one.
   | tightened  // It fit, and lowered the budget.
   | held       // It fit, and had no savings to keep.
   | flagged    // It fit, but the policy found it suspicious, so the budget stayed.
@@ -22,8 +22,8 @@ pub type Verdict =
 
 pub data Decision { verdict: Verdict, budget: Budget }
 
-// Decides a build's verdict and the budget that it leaves. A new component has no budget, and
-// `limit` is that of the open exception, if there is one.
+// Decides a build's verdict and the budget that it leaves. A name has no budget until a build or a
+// rename gives it one. `limit` is that of the open exception, if there is one.
 //
 // Saved histories are replayed through this, so a change to its answers would refuse old files.
 pub fn decide(budget: Budget?, limit: Size?, size: Size, advice: Advice) -> Decision {

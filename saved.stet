@@ -98,7 +98,7 @@ pub fn decode(source: [u8]) -> Map<Text, Component> fails LoadError {
   components
 }
 
-// With too high a count, builds that are still to come would be taken for old ones.
+// With too high a count, entries that are still to come would be taken for old ones.
 fn check_old_entries(saved: Saved) fails LoadError {
   claim succeeds == every name: Text { saved.old_entries_of(name) <= saved.entries_of(name) }
 

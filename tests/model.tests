@@ -1,4 +1,5 @@
-// Compares the package, as a user sees it, with a plain model that's written from NOTES.md.
+// Compares the package, as a user sees it, with a plain model that's written from README.md and
+// NOTES.md. It shares no code with the package, or with the other tests.
 
 import json
 import ratchet { Advice, Budgets, Exception, Renaming, Retirement, Withdrawal }
