@@ -211,6 +211,12 @@ pub spec fn ceiling(component: Component?) -> Int {
   max(budget, component?.exception?.limit else 0)
 }
 
+// How many bytes of growth a component's open exception allows.
+pub spec fn allowance(component: Component?) -> Int {
+  open = component?.exception else return 0
+  open.limit - (component?.budget else 0)
+}
+
 // Whether the rules would have made each entry of a history, given the entries before it.
 pub spec fn is_lawful(history: [Entry], old_entries: Int) -> Bool {
   every at in 0..history.size { may_follow(history[..at], old_entries, history[at]) }

@@ -238,7 +238,22 @@ pub fn Budgets.evaluate_build<E>(
 
   measured = @ask_about_each(sizes, policy)
   prove every name, size in sizes { measured.has(name) and measured[name].size == size }
-  whole_build.judge(edit @components, build, measured)
+  judged = whole_build.judge(edit @components, build, measured)
+
+  // Without this step the proof needs a longer search than `stet add` gives it.
+  prove every name, measurement in measured {
+    @open_exception(name) is none or @allowance(name) == before.allowance(name)
+  } by {
+    whole_build.allowance_is_kept(
+      before.components.get(name),
+      @components.get(name),
+      build,
+      measurement,
+      judged.passed,
+    )
+  }
+
+  judged
 }
 
 fn Budgets.ask_about_each<E>(
@@ -443,8 +458,7 @@ internal spec fn Budgets.ceiling(self, name: Str) -> Int {
 
 // How many bytes of growth a component's open exception allows.
 internal spec fn Budgets.allowance(self, name: Str) -> Int {
-  open = @open_exception(name) else return 0
-  open.limit - (@budget(name) else 0)
+  component.allowance(@components.get(name))
 }
 
 spec fn records(entry: Entry, build: Str, size: Size, is_set_aside: Bool) -> Bool {

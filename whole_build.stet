@@ -1,6 +1,6 @@
 // Judges all of a build's sizes together, so that a build that fails moves no budget.
 
-import ./component { Component, Entry, SetAside, ceiling, is_left_by }
+import ./component { Component, Entry, SetAside, allowance, ceiling, is_left_by }
 import ./invariants { are_renames_backed, are_well_formed }
 import ./report { Outcome, Report, ReportLine }
 import ./rules { Advice }
@@ -332,4 +332,17 @@ spec fn describes(
     and line.advice == measurement?.advice
     and line.old_budget == before?.budget
     and line.new_budget == after?.budget
+}
+
+// A size that's judged or set aside leaves an open exception as far above the budget as it was.
+pub proof fn allowance_is_kept(
+  before: Component?,
+  after: Component?,
+  build: Str,
+  measurement: Measurement,
+  passed: Bool,
+) {
+  require was_measured(before, after, build, measurement, passed)
+
+  claim after?.exception is none or allowance(after) == allowance(before)
 }
