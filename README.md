@@ -1,195 +1,197 @@
 # ratchet
-A Stet package that keeps bundles, images and binaries from slowly growing. Give it each component's size after every build. When a component shrinks, its budget tightens to the new size plus a small headroom. A budget rises only through an exception that a person has recorded.
+This Stet package keeps bundles, images and binaries from slowly growing. After every build, you give it the size of each component, and it checks those sizes against budgets that you keep in a file. When a component shrinks, its budget tightens to the new size plus a small headroom, so the savings can't be quietly spent. A budget rises only through an exception that a person has recorded.
 
-Add it with `stet add PATH/TO/THIS/FOLDER tools/ratchet`.
+## Judging a build
+The main job is to judge a whole build against the saved budgets. To make a command that does it, create a program and add this package.
 
-    import tools/ratchet { Budgets, Exception }
+```sh
+stet new sizes tool empty
+cd sizes
+stet add PATH/TO/THIS/FOLDER tools/ratchet
+```
 
-    test "savings can't be quietly spent" {
-      var budgets = Budgets.new()
-      expect budgets.evaluate("web.js", "build 1", 1000).new_budget == 1020
-      expect budgets.evaluate("web.js", "build 2", 800).new_budget == 816
-      expect not budgets.evaluate("web.js", "build 3", 900).passed()
+Put this in src/main.stet. It treats each file in the folder dist as a component.
 
-      budgets.record_exception("web.js", Exception { person: "Ann", reason: "Maps", limit: 950 })
-      expect budgets.evaluate("web.js", "build 4", 900).new_budget == 918
+```stet
+import io
+import tools/ratchet { Budgets, Report }
+
+data MissingBudgets {}
+
+fn check_build(file: Path, build: Str, sizes: Map<Text, Size>) -> Report {
+  var report: Report? = none
+  io.update(file, saved => {
+    // This closure runs again if something else changes the file meanwhile.
+    var budgets = Budgets.from_json(saved else fail MissingBudgets {})
+    report = budgets.evaluate_build(build, sizes)
+    budgets.to_json().into_bytes()
+  })
+
+  report else panic("an update that succeeds has run its closure")
+}
+
+fn main() -> u8 {
+  match Env.args() {
+    ["create"] => {
+      io.save_new("budgets.json", Budgets.new().to_json())
+      0
     }
+    ["check", build] => {
+      var sizes = Map<Text, Size>()
+      for name in io.list_names("dist") { sizes[name] = io.read("dist/{name}").size }
+      report = check_build("budgets.json", build, sizes)
+      Console.print(report.text())
+      if report.passed { 0 } else { 1 }
+    }
+    else => {
+      Log.line("usage: sizes create, or sizes check LABEL")
+      2
+    }
+  }
+}
+```
 
-demo/main.stet is a whole program to start from.
+Let the program use those files, and create the budgets once. Then check each build, under a label such as its commit. Here, web.js grows in the second build.
 
-| Call | What it does |
-|-|-|
-| `evaluate_build(build, sizes, policy)` | Judges a whole build's sizes together, and returns a `Report`. See below. |
-| `evaluate(name, build, size, policy)` | Judges one size alone, moves the budget, and returns the `Evaluation` that it adds to the history. `build` is your own label, and the policy is optional. |
-| `record_exception(name, exception)` | Lets one later build or rename raise the budget, to at most the limit. It needs a person, a reason and a limit above the budget, and replaces any exception that's still open. A repeat is refused. |
-| `withdraw_exception(name, withdrawal)` | Closes an unused exception. It needs a person and a reason. |
-| `retire(name, retirement)` | Lets whole builds leave a component out. It needs a person and a reason. |
-| `rename(old_name, new_name, renaming)` | Retires the old name, and gives its budget to the new one. It needs a person and a reason. See below. |
-| `budget(name)`, `open_exception(name)`, `is_retired(name)`, `history(name)`, `names()` | Read the budgets. |
-| `to_json()`, `Budgets.from_json(source)` | Save and load them. |
+```sh
+stet needs --fix
+stet run -- create
 
-| Verdict | The build | Its budget |
+mkdir dist
+head -c 1000 /dev/zero > dist/app.css
+head -c 2000 /dev/zero > dist/web.js
+stet run -- check b1
+
+head -c 2400 /dev/zero > dist/web.js
+stet run -- check b2
+```
+
+The two checks print these reports. The second exits with 1, which fails the job.
+
+```text
+b1: passed
+app.css: started, size 1000, budget 1020
+web.js: started, size 2000, budget 2040
+b2: failed
+web.js: exceeded, size 2400, budget 2040, 360 over
+app.css: set aside, size 1000, budget 1020
+```
+
+A whole build passes when no size exceeds and no component is *missing*, which means that it has a budget, isn't retired and wasn't measured. Each size then gets one of these verdicts, in an entry in its component's history.
+
+| Verdict | The size | The budget |
 |-|-|-|
 | `:started` | is the first under a name with no budget | is set to the size plus the headroom |
 | `:tightened` | fits, with more than the headroom to spare | drops to the size plus the headroom |
 | `:held` | fits, with no more than that | stays |
 | `:flagged` | fits, but the policy finds it suspicious | stays |
 | `:raised` | is too large, but within an open exception's limit | rises to the size plus the headroom, or to the limit if that's lower |
-| `:exceeded` | is too large, so `passed()` is false | stays |
+| `:exceeded` | is too large, and no exception covers it | stays |
 
-An exception doesn't hand savings back. When a build tightens a budget, an open exception's limit falls by the same number of bytes. Say that one allows a budget of 1,020 to reach 1,100, and a cleanup brings the budget down to 408. The limit is then 488, which is what `open_exception` reports and what builds are judged by. The history's entry still says 1,100.
+A build that fails changes nothing but histories, so a commit that moves code between components doesn't fail its own revert. The sizes that didn't exceed are *set aside*, and a new name stays unknown.
 
-Nor does recording it again. An exception with exactly the same person, reason and limit as one in that component's history is refused as `:already_recorded`, whether that one is open or closed. The limit that's compared is the one that the person gave, and any other refusal comes first. A person who means it again gives a new reason.
+A report's `lines` list those that exceeded, then the missing, then the rest. Each has a `name` and an `outcome`, which is `:judged(verdict)`, `:set_aside` or `:missing`. It has a `size`, an `advice`, an `old_budget` and a `new_budget` where there are any. Tooling should read those fields and `passed`, since `text()` is only for the log, and shows line breaks in labels, names and reasons as `\n` and `\r`.
 
-An exception counts from the budget when it's recorded. If that cleanup had come just before, the same limit would allow 692 bytes, and not 80. So just before your tooling records one, in the same update, it should check that `budget(name)` is still the budget that the person saw.
+**A new name passes at any size.** Growth that goes into a new chunk is never refused, unless your tooling looks for the outcome `:judged(:started)`.
 
-## Whole builds
-`evaluate_build` takes a label, a `Map` of sizes by name, and an optional policy. A component is *missing* if it has a budget, isn't retired and isn't measured. The build passes exactly when none is missing, and none would exceed if judged alone. It then does what `evaluate` would for each size in turn.
+To judge one size alone, call `evaluate(name, build, size)`, and look at the result's `verdict` or `passed()`. To read the budgets, call `names()`, `budget(name)`, `open_exception(name)`, `is_retired(name)` and `history(name)`. A size or a limit outside 0 to 2^56 panics, so convert outside numbers with `Size.of`.
 
-A build that fails changes nothing but histories, so a commit that moves code from one component to another doesn't fail its own revert. A component that exceeds gets its usual entry, and a missing one gets none. Every other size is *set aside*, with an entry that has the label, the size and the policy's advice. A new name is set aside in the report alone, and stays unknown.
+## Exceptions, retirements and renames
+Each of these decisions needs a person and a reason, and is kept in the history.
 
-The `Report` has `passed` and `lines`. Each line has a `name` and an `outcome`, which is `:judged(verdict)`, `:set_aside` or `:missing`. It has a `size`, an `advice`, an `old_budget` and a `new_budget` where there are any. Those that exceeded come first, then the missing, then the rest. `text()` is for the build's log:
+```stet
+budgets.record_exception("web.js", Exception { person: "Ann", reason: "Maps", limit: 2500 })
+budgets.withdraw_exception("web.js", Withdrawal { person: "Bo", reason: "Dropped" })
+budgets.retire("app.css", Retirement { person: "Ann", reason: "Merged" })
+budgets.rename("web.js", "main.js", Renaming { person: "Ann", reason: "New bundler" })
+```
 
-    b2: failed
-    web.js: exceeded, size 2400, budget 2040, 360 over
-    admin.js: missing
-    app.css: set aside, size 10, budget 1020 (too small)
-    maps.js: set aside, size 50, no budget
+An **exception** lets one later build or rename raise a budget, to at most its limit. It stays open until it's used, withdrawn or replaced by another, or until its component is retired or is either name in a rename.
+- Any excess uses it up, even one byte from an unrelated commit. The feature that it was for then needs another.
+- It doesn't hand savings back. If it lets a budget of 1,020 reach 1,100, and a cleanup tightens that budget to 408, its limit falls to 488. That's what `open_exception` reports, though the history still says 1,100.
+- It counts from the budget when it's recorded. Had that cleanup come just before, the same limit would allow 692 bytes, and not 80. So in the same update that records one, check that `budget(name)` is still what the person saw.
 
-In that text, a line feed in a label, a name or a policy's reason is shown as `\n`, and a carriage return as `\r`. Every other character stays as it is, so tooling should read the report's fields, which keep the originals, as the saved file does.
+**Retiring** a component lets whole builds leave it out. It keeps its budget and its history, and is judged against that budget if it's measured again. It comes back when it passes alone, is measured in a whole build that passes, or is the new name in a rename.
 
-When a component is no longer built, a person retires it, as in `budgets.retire("admin.js", Retirement { person: "Ann", reason: "Merged" })`. That closes its open exception, but it keeps its budget and its history. If it's measured again, it's judged against that budget. It comes back when it passes alone, is measured in a whole build that passes, or is the new name in a rename.
+A **rename** retires the old name, and gives its budget, but none of its history, to a name that's unknown or retired. Rename a component before the first build under its new name, or that name will start afresh. The old name keeps its own budget, so a build that uses it again can spend the savings that were made after the rename.
 
-## Renaming
-When a component's name changes, a person renames it before the first build under the new name. Otherwise that name would start afresh, at any size.
+A call that's refused changes nothing, and fails with the first of these that applies.
 
-    import tools/ratchet { Budgets, Renaming }
-
-    test "a budget follows a rename" {
-      var budgets = Budgets.new()
-      expect budgets.evaluate("web.js", "build 1", 2000).new_budget == 2040
-
-      budgets.rename("web.js", "main.js", Renaming { person: "Ann", reason: "New bundler" })
-      expect budgets.is_retired("web.js") and budgets.budget("main.js") == 2040
-      expect not budgets.evaluate("main.js", "build 2", 5000).passed()
-    }
-
-The old name is retired, and keeps its budget and its history. The new name takes that budget, and gets one `:renamed` entry, with the `person`, the `reason`, the `old_name` and the `budget`. Afterward neither name has an open exception. No history is copied, so a policy has no recent sizes for a name that's never been measured. The one below also goes by the budget, until there are two.
-
-The new name may be unknown, and then goes last among the names. It may also be a retired component's, as when a rename is reverted. That one comes back at once, and keeps its place and its history.
-
-| Refusal | Why |
+| Refusal | When it's given |
 |-|-|
-| `:unknown_component`, `:already_retired` | The old name is unknown, or retired. |
+| `:unknown_component` | The component, or a rename's old name, has no budget. |
 | `:blank_person`, `:blank_reason` | The person or the reason is blank. |
+| `:limit_not_above_budget` | An exception would allow no growth. |
+| `:already_recorded` | The component's history has an exception, open or closed, that was given with the same person, reason and limit. A person who means it again gives a new reason. |
+| `:no_open_exception` | There's no exception to withdraw. |
+| `:already_retired` | The component to retire or rename is retired. |
 | `:new_name_in_use` | The new name has a budget and isn't retired. |
-| `:new_name_has_lower_budget` | The new name was retired with a lower budget than the old name has, and only an exception can raise that. Record one for the new name, with a limit of at least the old name's budget, and rename again. |
+| `:new_name_has_lower_budget` | The new name was retired with a lower budget, and no open exception of its own allows the old name's. Record one, and rename again. |
 
 ## Policies
-The default policy leaves a headroom of 2%, rounded up, and flags nothing, so a broken build that measures 0 tightens its budget to 0. To guard against that, pass your own. It's given a `Review`, with the component's `name`, `size`, `budget` and `history`, and answers `:headroom(bytes)` or `:suspicious(why)`.
+The default policy leaves a headroom of 2%, rounded up, and flags nothing, so a broken build that measures 0 tightens its budget to 0. To guard against that, pass your own as the last argument of `evaluate_build` or `evaluate`. It's given a `Review`, with the component's `name`, `size`, `budget` and `history`, and answers `:headroom(bytes)` or `:suspicious(why)`.
 
-    import tools/ratchet { Advice, Review }
+```stet
+import tools/ratchet { Advice, Review }
 
-    fn cautious_policy(review: Review) -> Advice {
-      recent = review.recent_sizes(2)
-      if recent.any(earlier => review.size < earlier / 2) {
-        return :suspicious("it's less than half of a recent size")
-      }
+fn cautious_policy(review: Review) -> Advice {
+  recent = review.recent_sizes(2)
+  if recent.any(earlier => review.size < earlier / 2) {
+    return :suspicious("it's less than half of a recent size")
+  }
 
-      // A rename gives a name a budget, but no sizes.
-      if recent.size < 2 and review.budget is some(budget) and review.size * 2 < budget {
-        return :suspicious("it's less than half of the budget")
-      }
+  // A rename gives a name a budget, but no sizes.
+  if recent.size < 2 and review.budget is some(budget) and review.size * 2 < budget {
+    return :suspicious("it's less than half of the budget")
+  }
 
-      review.percent_headroom(1)
-    }
+  review.percent_headroom(1)
+}
+```
 
-`recent_sizes(n)` gives the sizes of the last n builds that passed, so not those that were set aside, and `percent_headroom(p)` advises p% of the size, rounded up. So this policy doubts a drop for two builds, and trusts it on the third, even if all three are reruns of one broken build. That goes for a drop just after a rename too, though a name that comes back with two sizes of its own is compared with those, however old they are. A flag doesn't guard a component's first build, which sets the budget anyway.
+`recent_sizes(n)` gives the last n sizes that passed, newest first, including flagged ones. `percent_headroom(p)` advises p% of the size, rounded up, and panics unless p is from 0 to 100.
 
-A policy is a `readonly fn`. It may log or read a file, but one that edits the history or writes a file doesn't compile. If it fails, the call passes the failure on, and nothing changes.
+This policy doubts a drop for two builds and trusts it on the third, even if all three are reruns of one broken build. That goes for a drop just after a rename too, though a name that comes back with two sizes of its own is compared with those, however old they are. A flag doesn't stop a size from starting or raising a budget, but that budget gets no headroom.
 
-## Keeping budgets between builds
-The package does no I/O. Create the file once, with `io.save_new(file, Budgets.new().to_json())`. Then make every change to it inside `io.update`, exceptions included, so that two jobs can't overwrite each other's entries. Treat a missing file as an error, since starting afresh would forget every budget.
+A policy may log or read a file, but one that edits the history or writes a file doesn't compile. If it fails, the call passes the failure on, and nothing changes.
 
-    import io
-    import tools/ratchet { Budgets, Report }
+demo/main.stet shows this policy judging one bundle alone, through a cleanup, a broken build and an exception. It judges no whole build and keeps no file, so start from the example at the top.
 
-    data MissingBudgets {}
-
-    fn check_build(file: Path, build: Str, sizes: Map<Text, Size>) -> Report {
-      var report: Report? = none
-      io.update(file, saved => {
-        // This closure runs again if something else changes the file meanwhile.
-        var budgets = Budgets.from_json(saved else fail MissingBudgets {})
-        report = budgets.evaluate_build(build, sizes)
-        budgets.to_json().into_bytes()
-      })
-
-      report else panic("an update that succeeds has run its closure")
-    }
-
-Print the report's `text()`, and fail the job unless it `passed`. Jobs on one machine take turns, even if they reach the file by a symbolic link. Jobs on several machines need a lock or a transaction of your own.
-
-There must be just one copy of the file. Copies part ways without warning, and savings that are kept in one can be spent in another. A hard link doesn't share the file, since the first save replaces it under one name and leaves the other behind. Each git branch that changes it has a copy too. If a merge gives a conflict, a person keeps one side's file whole, and does the other side's work again: its builds, exceptions, withdrawals, retirements and renames. Keeping parts of both can lose a build, or leave a file that won't load.
-
-Builds count in the order that they're evaluated, so an older commit that's evaluated late can tighten a budget that a newer one needs. To try such a commit, or a branch that may never be merged, evaluate it and don't save.
-
-Loading replays each history, and refuses an entry that the rules wouldn't have made. A rename's entry needs a retirement in the old name's history, with the same person and reason, made when that name had the entry's budget. No budget may be above 2^57, the most that a build can set. Loading can't tell if a history was cut short or consistently rewritten, or whether a person is who they say, so control who may write the file.
-
-An old file, which was saved before tightenings lowered limits, loads as it did. An exception that's open in it has its recorded limit, and only later tightenings lower that. Every file that's saved now has the field `old_entries`, which counts the entries of each history that came from an old file. Earlier versions of this package refuse that field, no version from before whole builds reads a retirement or a set-aside entry, and none from before renames reads a rename's. So upgrade all the jobs that share a file together.
+## Looking after the file
+The package does no I/O, so the file is in your care.
+- **Make every change inside `io.update`,** exceptions included. Jobs on one machine then take turns, even through a symbolic link. Jobs on several machines need a lock or a transaction of your own.
+- **Treat a missing file as an error,** since starting afresh would forget every budget.
+- **Keep just one copy.** Copies part ways without warning, and savings that are kept in one can be spent in another. A hard link becomes a copy at the first save, and so does each git branch that changes the file. If a merge gives a conflict, keep one side's file whole, and do the other side's builds and decisions again. Keeping parts of both can lose a build, or leave a file that won't load.
+- **Builds count in the order that they're judged.** An older commit that's judged late can tighten a budget that a newer one needs. To try such a commit, or a branch that may never be merged, judge it and don't save.
+- **The file only grows,** by about 300 bytes an entry, and each job loads and saves all of it. With 200 components and 25,000 builds it was 1.5 GB, and saving and loading it took 5 s and 4.5 GB of memory. Recording an exception also takes longer as its component's history grows.
+- **Control who may write it.** Loading replays each history, and refuses an entry that the rules wouldn't have made. But it can't tell if a history was cut short or consistently rewritten, or whether a person is who they say.
+- **Upgrade all the jobs that share it together.** Earlier versions' files still load, but an earlier version refuses a field or a kind of entry that's newer than it is. In an *old file*, which was saved before tightenings lowered limits, an open exception has the limit that was recorded, and only later tightenings lower it.
 
 ## What's proved
-These hold for every size and every length of history, and whatever a policy answers. Each name has a budget of its own, so savings made after a rename don't tighten the old name's budget, and a build that uses the old name again can spend them.
+These hold for every size and every length of history, whatever a policy answers.
+- A budget rises only within the limit of its component's own open exception, and the rise closes that exception. The bytes of growth that a component is allowed only go up when a person records an exception that's new to its history.
+- A size that's judged alone gets the verdict and the budget in the table, where a flag counts as no headroom for starting or raising one. So a size that fits never raises its budget, and one that exceeds never tightens it.
+- No run of sizes that are judged alone gets past the budget, or the open exception's limit, that a component began with, even if the run saves and loads. After a retirement or a rename, none gets past the budget that was kept or handed on.
+- A whole build passes exactly when no size exceeds and no component is missing. If it passes, each size gets the verdict and the budget that it would get alone. If it fails, only histories change.
+- A report has an accurate line for each measured or missing component, in the order described. Its text has one line for each of those, and one for its heading.
+- An exception, a withdrawal, a retirement or a rename is refused exactly in the cases in the table, and otherwise does what's described above.
+- No method changes or removes an entry of a history, or touches a component that it doesn't name. A call that fails changes nothing.
+- A policy is asked once for each size, and is shown the component as it was before the build. Its answer is the one that's used. The default policy, `recent_sizes` and `percent_headroom` give what's described.
+- Loading what was saved gives back the same components, histories, budgets, open exceptions and retirements.
+- A file that loads has only entries that the rules would have made, except that an exception may be repeated, and that entries which the file marks as old lower no limit. Each rename's entry matches a retirement of its old name, and no budget is above 2^57.
 
-Of exceptions, saving, and builds of one size that's judged alone:
-- A budget rises only if that component's history already has an open exception, with a person and a reason, and never above its limit. The rise closes the exception.
-- A build that tightens a budget lowers an open exception's limit by exactly as many bytes, and leaves its person and reason. Any other build leaves it as it was, or uses it up. A new exception starts at the limit that its person gave.
-- An exception is refused exactly when the component is unknown, the person or the reason is blank, the limit isn't above the budget, or the component's history already has it. The bytes of growth that a component's open exception allows only go up when one is recorded that its history didn't have.
-- A first build sets the budget to exactly its size plus the headroom. So does a build that raises it, unless the exception's limit is lower. If either is flagged, it gets no headroom.
-- A build that fits never raises its budget. It leaves the lower of the old budget and its size plus the headroom, or the old budget if it's flagged.
-- A build that exceeds its budget never tightens it, and passes exactly when an open exception's limit covers it.
-- A build passes exactly when it fits the budget that it leaves, and its verdict is the one in the table of verdicts.
-- Each evaluation, exception, withdrawal and retirement adds one entry to the history, and no method changes or removes one. A call that fails changes nothing, and no call touches a component that it doesn't name.
-- A policy is asked once for each evaluation. It's shown the right name, size and budget, and the component's whole history, and its answer is the one that's used. If none is passed, the headroom is 2%. `recent_sizes`, `percent_headroom` and `default_policy` give exactly what's described.
-- Loading what was saved never gives anything but the same components, in the same order, with the same histories, budgets, open exceptions and retirements.
-- Any file that loads gives just the histories that are written in it, and in each of them every rise is within an open exception's limit. Savings lower that limit as usual, unless they're in entries that the file marks as old.
-- An exception that's open in an old file loads with a limit that a person recorded in that history.
-- Once a component has a budget, no run of builds lets it grow past that budget, even if the run saves and loads between builds. If an exception was open when the run began, the ceiling is its limit instead.
-- All that a budget rises in such a run adds up to no more than the bytes that its open exception allowed when the run began, whatever savings come between.
+Most of the claims are in ratchet.stet, and those about several calls are in proved.stet.
 
-Of whole builds and retiring:
-- A whole build passes exactly when no component is missing, and each size is new, within its budget or within its open exception's limit.
-- A whole build that fails changes nothing but histories. Every budget, open exception and retirement, and the list of names, is as it was. A size that exceeds gets its usual entry, each other size with a budget gets one that sets it aside, and no other component is touched.
-- A whole build that passes has measured every component that isn't retired, and each size fits the budget that it leaves. Each gets one entry, with the verdict and the budget that it would get alone, and new names are added in the order given.
-- A whole build raises a budget only within an open exception's limit, which closes the exception. An exception that stays open allows just as many bytes of growth as it did.
-- The policy is asked once for each size, in order, and is shown the component as it was before the build. Its answers are the ones that are used, and the call fails exactly when it does.
-- A report has one line for each measured or missing component, in the order described, with its true outcome, size, advice and budgets.
-- A report's text has one line for its heading and one for each of the report's lines, and no carriage return, whatever the labels, names and reasons are.
-- Retiring is refused exactly when the component is unknown or already retired, or the person or the reason is blank. It keeps the budget and the names, and closes the open exception. So the component needs a new exception to come back with a higher budget.
-- A retired component comes back exactly when it passes alone, is measured in a whole build that passes, or is the new name in a rename.
-- No file loads with a retirement that would have been refused, or with a set-aside entry for a component that had no budget or would have exceeded it.
-
-Of renaming:
-- A rename is refused exactly in the cases in the table of refusals, and then changes nothing. A rename that goes through touches only its two names.
-- The old name is retired with that person and reason, and keeps its budget. The new name has exactly that budget, isn't retired, and gets one entry with the person, the reason, the old name and the budget. Neither has an open exception.
-- An unknown new name goes last among the names, and a retired one keeps its place.
-- A rename raises a retired component's budget only within the limit of that component's own open exception.
-- Whatever builds follow, each judged alone, nothing larger than the old name's budget passes under the new name until a person acts again.
-- No file loads with a rename's entry that has a blank person or reason, names its own component, follows a budget that isn't retired, or raises one past what an exception allows.
-- In any file that loads, and after any call, each rename's entry matches a retirement in the old name's history, in its person, its reason and the budget at the time. No component's budget is above 2^57.
-
-The claims are in ratchet.stet and whole_build.stet, those about files are in saved.stet and component.stet, the one about a report's text is in report.stet, and those about several calls are in proved.stet.
-
-**Where the proofs stop.**
+### Where the proofs stop
 - A report's lines, the order of new names, and a whole build's exact verdicts and budgets are proved of an inner function, `whole_build.judge`. That `evaluate_build` passes them on unchanged is only tested.
-- A saved file is proved to load as long as it has no escape for half a surrogate pair, such as a lone `\ud83d`. That `to_json` never writes one is only tested, on every Unicode character, since Stet's `json.pretty` doesn't claim it. Such a file would be refused, and not misread.
+- A saved file is proved to load as long as it has no escape for half a surrogate pair, such as a lone `\ud83d`. That `to_json` never writes one is only tested, on every Unicode character. Such a file would be refused, and not misread.
 - The proofs about saving go from the text that `to_json` returns to the text that `from_json` is given. Keeping that text safe and current is up to you.
-- `evaluate` and `evaluate_build` are proved for policies that give any answer or fail. A policy that panics or never returns is outside the proofs.
-- That history only grows is proved of methods, and a plain function could go around it. So test/interface.sh lists the package's public functions, and fails on any other until a person has checked it and added it.
+- A policy that panics or never returns is outside the proofs.
+- That history only grows is proved of methods, and a plain function could go around it. So test/interface.sh fails on any new public function until a person has checked it.
 - All the proofs assume the claims of Stet's standard library, which includes its JSON.
 
-**Checked by the compiler:** a policy can't edit the history, or write or remove a file. test/misuse.sh checks that such programs are still refused.
-
-**Only tested:** what each line of a report's text says, that a whole build that passes saves the very same file as judging each size in turn, that the saved format stays the same, that files from earlier versions still load, including those with a repeated exception, which reason a refusal or a load error gives, the cautious policy, and that the example above keeps jobs apart. Generated runs, which have whole builds, retirements and renames and may start from an old file, are also compared with a plain model. test/large.stet saves and loads 200,000 entries and 42,000 renames, and test/long_histories.stet checks that judging a whole build doesn't slow down as histories grow. Saving and loading do take longer, and so does recording an exception, which searches its component's history. test/load_time.stet checks that loading takes time in line with the file's size.
-
-**Checked at run time:** a size or a limit outside 0 to 2^56, or a percent outside 0 to 100, is a caller's mistake, which panics. So convert outside numbers with `Size.of`.
+### What's only tested
+- Tests check what each line of a report's text says, which reason a refusal or a load error gives, and the cautious policy.
+- They check that the saved format stays the same, that earlier versions' files still load, and that a whole build that passes saves the same file as judging each size in turn.
+- They compare generated runs, which may start from an old file, with a plain model, and check that `check_build` keeps overlapping jobs apart.
+- The scripts in test/ run the example at the top, save and load 200,000 entries and 42,000 renames, and check that the compiler still refuses a policy that edits a history or writes a file. They also check that judging a whole build doesn't slow down as histories grow, and that loading takes time in line with the file's size.
