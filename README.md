@@ -195,3 +195,4 @@ Most of the claims are in ratchet.stet, and those about several calls are in pro
 - They check that the saved format stays the same, that earlier versions' files still load, and that a whole build that passes saves the same file as judging each size in turn.
 - They compare generated runs, which may start from an old file, with a plain model, and check that `check_build` keeps overlapping jobs apart.
 - The scripts in test/ run the example at the top, save and load 200,000 entries and 42,000 renames, and check that the compiler still refuses a policy that edits a history or writes a file. They also check that judging a whole build doesn't slow down as histories grow, and that loading takes time in line with the file's size.
+- slow/new_user.sh follows the example from `stet new` on. It takes about a minute, so `stet test` doesn't run it.
